@@ -1,0 +1,191 @@
+// Finds where each record of a telegram begins and ends, without asking what it means. A record is:
+//
+//   DIF  DIFE…  VIF  VIFE…  [unit in plain text]  [length of the data]  data
+//
+// Nothing marks a record's end, so after one that can't be measured, no others can be found.
+import ./dif { max_extensions }
+import ./hex
+
+const idle_filler = 0x2f
+
+pub type Encoding = no_data | integer | real | bcd | positive_bcd | negative_bcd | text
+
+pub data Record {
+  dif: u8,
+  difes: [u8],
+  vif: u8,
+  vifes: [u8],
+  unit_text: [u8],    // Its length byte and its characters. Empty unless the VIF is 7C or FC.
+  data_length: [u8],  // One byte if the data's length is variable, and otherwise empty.
+  encoding: Encoding,
+  data: [u8],
+} where difes.size <= max_extensions and vifes.size <= max_extensions
+
+pub type Content =
+  | record(Record)
+  | filler
+  | manufacturer_data(more_follows: Bool)  // All the rest of the telegram.
+
+pub data Item { raw: [u8], content: Content }
+
+pub type Flaw =
+  | cut_short
+  | too_many_extensions
+  | reserved_dif(u8)
+  | reserved_length(u8)
+  | unreadable_unit
+
+Flaw is Shown {
+  fn text(self) -> Text {
+    match self {
+      :cut_short => "the record runs past the end of the frame"
+      :too_many_extensions => "the record has a chain of more than {max_extensions} extension bytes"
+      :reserved_dif(dif) => "the record has no known length, since its DIF is {hex.pair(dif)}"
+      :reserved_length(code) => "the record has the reserved length code {hex.pair(code)}"
+      :unreadable_unit => "the record's plain-text unit doesn't follow its extension bytes"
+    }
+  }
+}
+
+// The offset is that of the record's first byte, among the bytes that were split.
+pub data Malformed { offset: Size, flaw: Flaw }
+
+pub fn split(bytes: [u8]) -> List<Item> fails Malformed {
+  // Each byte is in exactly one item, in order.
+  claim if succeeds { joined(result) == bytes }
+  claim if succeeds {
+    every item in result { is_well_cut(item) }
+  }
+
+  var items = List<Item>(), offset = 0
+  while offset < bytes.size {
+    invariant 0 <= offset <= bytes.size and joined(items) == bytes[..offset]
+    invariant every item in items { is_well_cut(item) }
+
+    item = first_item(bytes[offset..]) catch flaw { fail Malformed { offset, flaw } }
+    offset += item.raw.size
+    items.push(item)
+  }
+
+  items
+}
+
+fn first_item(bytes: [u8]) -> Item fails Flaw {
+  require not bytes.is_empty()
+
+  claim if succeeds { result.raw.size > 0 and bytes.starts_with(result.raw) }
+  claim if succeeds { is_well_cut(result) }
+
+  dif = bytes[0]
+  if dif == idle_filler { return Item { raw: bytes[..1], content: :filler } }
+  if dif is 0x0f | 0x1f {
+    return Item { raw: bytes, content: :manufacturer_data(dif == 0x1f) }
+  }
+
+  if dif & 0x0f == 0x0f { fail :reserved_dif(dif) }
+
+  vif_at = chain_end(bytes, 0)
+  unit_at = chain_end(bytes, vif_at)
+  length_at = unit_text_end(bytes, unit_at, bytes[vif_at])
+  is_variable = dif & 0x0f == 0x0d
+  data_at = if is_variable { length_at + 1 } else { length_at }
+  if data_at > bytes.size { fail :cut_short }
+  (encoding, size) = if is_variable {
+    variable_layout(bytes[length_at]) else fail :reserved_length(bytes[length_at])
+  } else {
+    fixed_layout(dif & 0x0f) else panic("only the codes D and F have no fixed layout")
+  }
+
+  end = data_at + size
+  if end > bytes.size { fail :cut_short }
+  record = Record {
+    dif,
+    difes: bytes[1..vif_at],
+    vif: bytes[vif_at],
+    vifes: bytes[vif_at + 1..unit_at],
+    unit_text: bytes[unit_at..length_at],
+    data_length: bytes[length_at..data_at],
+    encoding,
+    data: bytes[data_at..end],
+  }
+
+  Item { raw: bytes[..end], content: :record(record) }
+}
+
+// Returns the offset just after the byte at `start` and its extensions.
+fn chain_end(bytes: [u8], start: Size) -> Size fails Flaw {
+  claim if succeeds { start < result <= bytes.size and result <= start + 11 }
+  claim if succeeds { is_chain(bytes[start], bytes[start + 1..result]) }
+
+  for at in start..start + 1 + max_extensions {
+    byte = bytes.get(at) else fail :cut_short
+    if byte < 0x80 { return at + 1 }
+  }
+
+  fail :too_many_extensions
+}
+
+// Returns the offset just after the plain-text unit, which is `start` if the VIF has none.
+fn unit_text_end(bytes: [u8], start: Size, vif: u8) -> Size fails Flaw {
+  if vif & 0x7f != 0x7c { return start }
+  size = bytes.get(start) else fail :cut_short
+  text = bytes.slice(start + 1, start + 1 + size) else fail :cut_short
+
+  // Some meters send the text before the VIFEs. We'd take a letter for the length and swallow the
+  // records that follow, which shows as control characters in the text.
+  if vif == 0xfc and text.any(byte => byte < ' ') { fail :unreadable_unit }
+  start + 1 + size
+}
+
+// The encoding and size in bytes for the low four bits of a DIF.
+table fixed_layout(code: u8) -> (Encoding, Size)? {
+  0 or 8 => (:no_data, 0)
+  1..=4  => (:integer, Int(code))
+  5      => (:real, 4)
+  6      => (:integer, 6)
+  7      => (:integer, 8)
+  9..=12 => (:bcd, Int(code) - 8)
+  14     => (:bcd, 6)
+  else   => none
+}
+
+// The same for the length code (LVAR) that comes before data of variable length.
+table variable_layout(code: u8) -> (Encoding, Size)? {
+  0x00..=0xbf => (:text, Int(code))
+  0xc0..=0xcf => (:positive_bcd, Int(code) - 0xc0)
+  0xd0..=0xdf => (:negative_bcd, Int(code) - 0xd0)
+  0xe0..=0xef => (:integer, Int(code) - 0xe0)
+  0xf0..=0xf4 => (:integer, 4 * (Int(code) - 0xec))
+  0xf5        => (:integer, 48)
+  0xf6        => (:integer, 64)
+  else        => none
+}
+
+spec fn joined(items: [Item]) -> [u8] {
+  last = items.last() else return []
+  joined(items[..items.size - 1]) + last.raw
+}
+
+// Every byte of a chain but the last has its top bit set.
+spec fn is_chain(first: u8, extensions: [u8]) -> Bool {
+  (first >= 0x80) == (extensions.size > 0)
+    and every n in 0..extensions.size { (extensions[n] >= 0x80) == (n < extensions.size - 1) }
+}
+
+// A record's parts are its bytes, in order, and each of its chains is whole.
+spec fn is_well_cut(item: Item) -> Bool {
+  match item.content {
+    :filler => item.raw == [0x2f]
+    :manufacturer_data(more_follows) => item.raw.first() == if more_follows { 0x1f } else { 0x0f }
+    :record(record) => is_chain(record.dif, record.difes)
+      and is_chain(record.vif, record.vifes)
+      and item.raw
+        == [record.dif]
+          + record.difes
+          + [record.vif]
+          + record.vifes
+          + record.unit_text
+          + record.data_length
+          + record.data
+  }
+}
