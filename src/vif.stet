@@ -1,0 +1,127 @@
+// What a record measures: its value information field (VIF) and that field's extensions (VIFEs).
+// The chain begins with a unit code, and each byte after that modifies it.
+import ./hex
+import ./units { Code, Definition }
+
+pub const plain_text_code = Code { page: :primary, number: 0x7c }
+const manufacturer_code = Code { page: :primary, number: 0x7f }
+
+pub data Chain { code: Code, modifiers: [u8] }
+
+pub fn chain(vif: u8, vifes: [u8]) -> Chain {
+  require vif < 0x80 or not vifes.is_empty()
+
+  // The byte after FB, FD or EF is a unit code, and must never be taken for a scale.
+  claim if vif is 0xfb | 0xfd | 0xef {
+    result.code.page is not :primary
+      and result.code.number == vifes[0] % 128
+      and result.modifiers == vifes[1..]
+  } else {
+    result.code.page is :primary and result.code.number == vif % 128 and result.modifiers == vifes
+  }
+
+  page = extension_page(vif)
+    else return Chain { code: Code { page: :primary, number: vif & 0x7f }, modifiers: vifes }
+
+  Chain { code: Code { page, number: vifes[0] & 0x7f }, modifiers: vifes[1..] }
+}
+
+pub table extension_page(vif: u8) -> units.Page? {
+  0xfb => :fb
+  0xfd => :fd
+  0xef => :ef
+  else => none
+}
+
+pub type Modifier = no_error | scale(Int) | per(Text) | qualifier(Text) | future
+
+// The code leaves out the extension bit.
+pub table modifier(code: u8) -> Modifier? {
+  0x00        => :no_error
+  0x20        => :per("s")
+  0x21        => :per("min")
+  0x22        => :per("h")
+  0x23        => :per("d")
+  0x24        => :per("week")
+  0x25        => :per("month")
+  0x26        => :per("year")
+  0x28..=0x29 => :qualifier("per pulse on input {code - 0x28}")
+  0x2a..=0x2b => :qualifier("per pulse on output {code - 0x2a}")
+  0x2c        => :per("l")
+  0x2d        => :per("m3")
+  0x2e        => :per("kg")
+  0x2f        => :per("K")
+  0x30        => :per("kWh")
+  0x31        => :per("GJ")
+  0x32        => :per("kW")
+  0x3a        => :qualifier("uncorrected")
+  0x3b        => :qualifier("positive contributions only")
+  0x3c        => :qualifier("negative contributions only")
+  0x40        => :qualifier("lower limit")
+  0x48        => :qualifier("upper limit")
+  0x70..=0x77 => :scale(Int(code) - 0x70 - 6)
+  0x7d        => :scale(3)
+  0x7e        => :future
+  else        => none
+}
+
+pub type Unknown = unit_code(Code) | modifier_code(u8) | misplaced_modifier(u8)
+
+pub Unknown is Shown {
+  fn text(self) -> Text {
+    match self {
+      :unit_code(code) if code == manufacturer_code => "manufacturer-specific unit"
+      :unit_code(code) => "unknown unit code {code}"
+      :modifier_code(0x7f) => "manufacturer-specific extension"
+      :modifier_code(code) if 0x01 <= code <= 0x1f => "error or unknown extension {hex.pair(code)}"
+      :modifier_code(code) => "unknown extension {hex.pair(code)}"
+      :misplaced_modifier(code) => "extension {hex.pair(code)} only applies to a number"
+    }
+  }
+}
+
+pub data Meaning { definition: Definition, is_future: Bool }
+
+// Applies a chain's modifiers to the definition of its unit code. Qualifiers become part of the
+// quantity's name, so that a search for plain "energy" doesn't find a limit or a pulse's weight.
+pub fn modify(base: Definition, modifiers: [u8]) -> Meaning fails Unknown {
+  claim if succeeds { modifiers.all(byte => is_known(byte % 128)) }
+  claim if base.kind is :amount and modifiers.all(byte => is_known(byte % 128)) { succeeds }
+  claim if succeeds {
+    result.definition.exponent == base.exponent + modifiers.sum(byte => power_of_ten(byte % 128))
+      and result.definition.kind == base.kind
+      and result.is_future == modifiers.any(byte => byte % 128 == 0x7e)
+  }
+
+  var definition = base, is_future = false
+  for byte in modifiers {
+    code = byte & 0x7f
+    change = modifier(code) else fail :modifier_code(code)
+    if change is :scale(_) | :per(_) and base.kind is not :amount | :count {
+      fail :misplaced_modifier(code)
+    }
+
+    match change {
+      :no_error => {}
+      :scale(exponent) => definition.exponent += exponent
+      :per(unit) => definition.unit = if definition.unit.is_empty() {
+        "1/{unit}"
+      } else {
+        "{definition.unit}/{unit}"
+      }
+      :qualifier(words) => definition.quantity += " ({words})"
+      :future => is_future = true
+    }
+  }
+
+  Meaning { definition, is_future }
+}
+
+pub spec fn is_known(code: u8) -> Bool {
+  code is 0x00 | 0x20..=0x26 | 0x28..=0x32 | 0x3a..=0x3c | 0x40 | 0x48 | 0x70..=0x77 | 0x7d | 0x7e
+}
+
+// 111 0nnn multiplies by 10^(nnn - 6), and 111 1101 by 1,000.
+pub spec fn power_of_ten(code: u8) -> Int {
+  if code / 8 == 0b1110 { Int(code % 8) - 6 } else if code == 0b111_1101 { 3 } else { 0 }
+}
