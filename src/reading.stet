@@ -1,0 +1,140 @@
+// Turns one record into a reading, or says why it can't.
+import time { Date }
+import ./dates { DateTime }
+import ./dif
+import ./hex
+import ./number { Number }
+import ./records { Record }
+import ./units { Code, Definition }
+import ./vif
+
+pub type Value = number(Number) | text(Text) | date(Date) | date_time(DateTime)
+
+pub Value is Shown {
+  fn text(self) -> Text {
+    match self {
+      :number(amount) => amount.text()
+      :text(text) => text
+      :date(date) => date.text()
+      :date_time(moment) => moment.text()
+    }
+  }
+}
+
+pub type Period = current | saved | future
+
+pub data Reading { period: Period, quantity: Text, value: Value, unit: Text }
+
+pub table BadData | message: Str {
+  no_data         | "the record has no data"
+  bad_digit       | "a BCD digit is above 9"
+  not_finite      | "the real isn't a finite number"
+  bad_date        | "not a valid date or time"
+  wrong_encoding  | "this encoding isn't supported for the quantity"
+}
+
+// An undecoded record has no place for a value or a unit, so that no output can show one.
+pub type Outcome = decoded(Reading) | undecoded(reason: Text)
+
+pub fn decode(record: Record) -> Outcome {
+  spec chain = vif.chain(record.vif, record.vifes)
+
+  // Nothing is guessed.
+  claim if result is :decoded(_) {
+    (chain.code == vif.plain_text_code or units.standard(chain.code) is not none)
+      and chain.modifiers.all(byte => vif.is_known(byte % 128))
+  }
+
+  // A value is current just if none of its bytes has a storage bit or says that it's in the future.
+  claim if result is :decoded(reading) {
+    (reading.period is :current)
+      == (record.dif & 0x40 == 0
+        and record.difes.all(byte => byte % 16 == 0)
+        and not chain.modifiers.any(byte => byte % 128 == 0x7e))
+  }
+
+  // An integer or a BCD number is scaled by its unit code and by every modifier.
+  claim if result is :decoded(reading)
+      and reading.value is :number(amount)
+      and define(record, chain.code) is some(base)
+      and record.encoding is not :real {
+    amount.exponent == base.exponent + chain.modifiers.sum(byte => vif.power_of_ten(byte % 128))
+  }
+
+  reading = read(record) catch e {
+    return match e {
+      vif.Unknown(unknown) => :undecoded("{unknown}")
+      BadData(bad) => :undecoded(bad.message)
+    }
+  }
+
+  :decoded(reading)
+}
+
+fn read(record: Record) -> Reading {
+  chain = vif.chain(record.vif, record.vifes)
+  base = define(record, chain.code) else fail vif.Unknown.unit_code(chain.code)
+  vif.Meaning { definition, is_future } = vif.modify(base, chain.modifiers)
+  storage = dif.register(record.dif, record.difes).storage
+  Reading {
+    period: if is_future { :future } else if storage == 0 { :current } else { :saved },
+    quantity: definition.quantity,
+    value: read_value(record, definition),
+    unit: definition.unit,
+  }
+}
+
+// What the record's unit code means, before any modifiers.
+pub fn define(record: Record, code: Code) -> Definition? {
+  if code != vif.plain_text_code { return units.standard(code) }
+  Definition { quantity: "named by the meter", unit: read_text(record.unit_text[1..]) }
+}
+
+fn read_value(record: Record, definition: Definition) -> Value fails BadData {
+  data = record.data
+  if data.is_empty() { fail :no_data }
+  is_fixed_integer = record.encoding is :integer and record.data_length.is_empty()
+  match (definition.kind, record.encoding) {
+    // Text can't be scaled, so it would stand beside the wrong unit.
+    (:amount | :count | :identifier, :text) if definition.exponent == 0 => :text(read_text(data))
+    (:count | :identifier, :integer) => :number(number.unsigned(data).scaled(definition.exponent))
+    (:amount | :count, _) => :number(read_number(record).scaled(definition.exponent))
+    (:identifier, :bcd | :positive_bcd) => {
+      if number.bcd(data, is_negative: false) is none { fail :bad_digit }
+      :text(hex.highest_first(data))
+    }
+    (:flags, :integer) => :text("0x{hex.highest_first(data)}")
+    (:date, _) if is_fixed_integer and data.size == 2 => :date(dates.date(data) else fail :bad_date)
+    (:date_time, _) if is_fixed_integer and data.size is 4 | 6 =>
+      :date_time(dates.date_time(data) else fail :bad_date)
+    else => fail :wrong_encoding
+  }
+}
+
+// The record's number, before it's scaled.
+fn read_number(record: Record) -> Number fails BadData {
+  data = record.data
+  match record.encoding {
+    :integer => number.signed(data)
+    :real => number.real(data.load_le32(0)) else fail :not_finite
+    :bcd => number.signed_bcd(data) else fail :bad_digit
+    :positive_bcd => number.bcd(data, is_negative: false) else fail :bad_digit
+    :negative_bcd => number.bcd(data, is_negative: true) else fail :bad_digit
+    :text | :no_data => fail :wrong_encoding
+  }
+}
+
+// Text is Latin-1, and is sent last character first. Control characters are written as in \x1B, so
+// that a meter can't act on a terminal or break a table.
+pub fn read_text(bytes: [u8]) -> Text {
+  var text = ""
+  for byte in reverse bytes {
+    if byte is 0x00..=0x1f | '\\' | 0x7f..=0x9f {
+      text.add("\\x{hex.pair(byte)}")
+    } else {
+      text.push_char(Char(byte))
+    }
+  }
+
+  text
+}
