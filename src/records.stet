@@ -161,7 +161,7 @@ table variable_layout(code: u8) -> (Encoding, Size)? {
   else        => none
 }
 
-spec fn joined(items: [Item]) -> [u8] {
+pub spec fn joined(items: [Item]) -> [u8] {
   last = items.last() else return []
   joined(items[..items.size - 1]) + last.raw
 }

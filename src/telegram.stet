@@ -1,0 +1,88 @@
+// Decodes a whole telegram. It gives all of its records or none.
+import ./frame
+import ./header { Header }
+import ./hex
+import ./reading { Outcome }
+import ./records { Item }
+
+const variable_data = 0x72
+const records_offset = frame.payload_offset + header.size
+
+pub data Entry { item: Item, outcome: Outcome }
+
+pub data Telegram { bytes: [u8], address: u8, header: Header, entries: List<Entry> }
+
+// The offset counts from the frame's first byte, which is 0.
+pub data Refusal { offset: Size, reason: Text }
+
+pub fn decode(bytes: [u8]) -> Telegram fails Refusal {
+  claim if succeeds { frame.is_intact(bytes) }
+
+  // There's an entry for every record, so one that can't be measured refuses them all.
+  claim if succeeds {
+    records.joined(result.entries.map(entry => entry.item)) == bytes[19..bytes.size - 2]
+  }
+
+  link = frame.parse(bytes) catch damage {
+    fail Refusal { offset: damage.offset(), reason: "{damage}" }
+  }
+
+  if not is_answer(link.control) {
+    fail Refusal {
+      offset: 4,
+      reason: "control field {hex.pair(link.control)} isn't a meter's answer",
+    }
+  }
+
+  if link.content_type != variable_data {
+    fail Refusal { offset: 6, reason: unsupported_content(link.content_type) }
+  }
+
+  if link.payload.size < header.size {
+    fail Refusal { offset: frame.payload_offset, reason: "the header is cut short" }
+  }
+
+  meter = header.parse(link.payload[..header.size])
+  if meter.is_encrypted() {
+    fail Refusal { offset: records_offset - 2, reason: "the records are encrypted" }
+  }
+
+  items = records.split(link.payload[header.size..]) catch malformed {
+    fail Refusal { offset: records_offset + malformed.offset, reason: "{malformed.flaw}" }
+  }
+
+  entries = items.map(item => Entry { item, outcome: outcome_of(item) })
+  Telegram { bytes, address: link.address, header: meter, entries }
+}
+
+// RSP_UD, with or without its two flow control bits.
+fn is_answer(control: u8) -> Bool { control & 0xcf == 0x08 }
+
+table unsupported_content(content_type: u8) -> Text {
+  0x70         => "the meter reports an application error (CI 70)"
+  0x71         => "the meter reports an alarm (CI 71)"
+  0x73 or 0x77 => "the fixed data structure (CI {hex.pair(content_type)}) isn't supported"
+  else         => "only variable data (CI 72) is supported, and this is CI {hex.pair(content_type)}"
+}
+
+fn outcome_of(item: Item) -> Outcome {
+  match item.content {
+    :record(record) => reading.decode(record)
+    :filler => :undecoded("idle filler")
+    :manufacturer_data(false) => :undecoded("manufacturer-specific data")
+    :manufacturer_data(true) =>
+      :undecoded("manufacturer-specific data; more records follow in the next telegram")
+  }
+}
+
+// Says what the bytes are, if they're an intact frame of the kind that a capture of the bus has
+// between the meters' answers.
+pub fn other_traffic(bytes: [u8]) -> Text? {
+  if bytes == [0xe5] { return "an acknowledgement" }
+  if bytes is [0x10, control, address, checksum, 0x16] and control +% address == checksum {
+    return "a request from the master"
+  }
+
+  link = frame.parse(bytes) catch _ { return none }
+  if link.control is 0x43 | 0x53 | 0x73 { "a command from the master" } else { none }
+}
