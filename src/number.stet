@@ -5,6 +5,8 @@ import big { Integer, Nat }
 pub data Number { coefficient: Integer, exponent: Int = 0 }
 
 pub fn Number.scaled(self, exponent: Int) -> Number {
+  proved require Int.min_value() <= @exponent + exponent <= Int.max_value()
+
   claim result.coefficient == @coefficient and result.exponent == @exponent + exponent
 
   Number { coefficient: @coefficient, exponent: @exponent + exponent }
@@ -20,7 +22,7 @@ pub Number is Shown {
 
 // Writes a whole number's digits times 10^exponent.
 fn move_point(digits: Str, exponent: Int) -> Text {
-  require not digits.is_empty(), not digits.has('.')
+  require not digits.is_empty(), digits.bytes.all(byte => byte.is_digit())
 
   // Every digit moves by exactly that many places, and all other places are zero.
   claim every place: Int {

@@ -5,7 +5,7 @@ import ./dif
 import ./hex
 import ./number { Number }
 import ./records { Record }
-import ./units { Code, Definition }
+import ./units { Definition }
 import ./vif
 
 pub type Value = number(Number) | text(Text) | date(Date) | date_time(DateTime)
@@ -56,7 +56,7 @@ pub fn decode(record: Record) -> Outcome {
   // An integer or a BCD number is scaled by its unit code and by every modifier.
   claim if result is :decoded(reading)
       and reading.value is :number(amount)
-      and define(record, chain.code) is some(base)
+      and define(record) is some(base)
       and record.encoding is not :real {
     amount.exponent == base.exponent + chain.modifiers.sum(byte => vif.power_of_ten(byte % 128))
   }
@@ -73,32 +73,35 @@ pub fn decode(record: Record) -> Outcome {
 
 fn read(record: Record) -> Reading {
   chain = vif.chain(record.vif, record.vifes)
-  base = define(record, chain.code) else fail vif.Unknown.unit_code(chain.code)
-  vif.Meaning { definition, is_future } = vif.modify(base, chain.modifiers)
+  base = define(record) else fail vif.Unknown.unit_code(chain.code)
+  meaning = vif.modify(base, chain.modifiers)
   storage = dif.register(record.dif, record.difes).storage
   Reading {
-    period: if is_future { :future } else if storage == 0 { :current } else { :saved },
-    quantity: definition.quantity,
-    value: read_value(record, definition),
-    unit: definition.unit,
+    period: if meaning.is_future { :future } else if storage == 0 { :current } else { :saved },
+    quantity: meaning.quantity,
+    value: read_value(record, meaning),
+    unit: meaning.unit,
   }
 }
 
 // What the record's unit code means, before any modifiers.
-pub fn define(record: Record, code: Code) -> Definition? {
+pub fn define(record: Record) -> Definition? {
+  code = vif.chain(record.vif, record.vifes).code
   if code != vif.plain_text_code { return units.standard(code) }
   Definition { quantity: "named by the meter", unit: read_text(record.unit_text[1..]) }
 }
 
-fn read_value(record: Record, definition: Definition) -> Value fails BadData {
+fn read_value(record: Record, meaning: vif.Meaning) -> Value fails BadData {
+  proved require -90 <= meaning.exponent <= 60
+
   data = record.data
   if data.is_empty() { fail :no_data }
   is_fixed_integer = record.encoding is :integer and record.data_length.is_empty()
-  match (definition.kind, record.encoding) {
+  match (meaning.kind, record.encoding) {
     // Text can't be scaled, so it would stand beside the wrong unit.
-    (:amount | :count | :identifier, :text) if definition.exponent == 0 => :text(read_text(data))
-    (:count | :identifier, :integer) => :number(number.unsigned(data).scaled(definition.exponent))
-    (:amount | :count, _) => :number(read_number(record).scaled(definition.exponent))
+    (:amount | :count | :identifier, :text) if meaning.exponent == 0 => :text(read_text(data))
+    (:count | :identifier, :integer) => :number(number.unsigned(data).scaled(meaning.exponent))
+    (:amount | :count, _) => :number(read_number(record).scaled(meaning.exponent))
     (:identifier, :bcd | :positive_bcd) => {
       if number.bcd(data, is_negative: false) is none { fail :bad_digit }
       :text(hex.highest_first(data))

@@ -19,7 +19,12 @@ pub data Record {
   data_length: [u8],  // One byte if the data's length is variable, and otherwise empty.
   encoding: Encoding,
   data: [u8],
-} where difes.size <= max_extensions and vifes.size <= max_extensions
+}
+  where difes.size <= max_extensions,
+    vifes.size <= max_extensions,
+    vif < 0x80 or not vifes.is_empty(),
+    (vif % 128 == 0x7c) == (unit_text.size > 0),
+    encoding is not :real or data.size == 4
 
 pub type Content =
   | record(Record)

@@ -24,8 +24,16 @@ pub type Kind =
   | date
   | date_time
 
+// The range of the SI prefixes.
+pub type Exponent = Int where -30 <= it <= 30
+
 // The record's number times 10^exponent is in this unit, which is empty if there's none.
-pub data Definition { quantity: Text, unit: Text = "", exponent: Int = 0, kind: Kind = :amount }
+pub data Definition {
+  quantity: Text,
+  unit: Text = "",
+  exponent: Exponent = 0,
+  kind: Kind = :amount,
+}
 
 pub fn standard(code: Code) -> Definition? {
   n = Int(code.number)
@@ -110,13 +118,15 @@ table extension_fd(n: Int) -> Definition? {
   else        => none
 }
 
-fn amount(quantity: Str, unit: Str, exponent: Int) -> Definition {
+fn amount(quantity: Str, unit: Str, exponent: Exponent) -> Definition {
   Definition { quantity, unit, exponent }
 }
 
 const time_units: List<Text> = ["s", "min", "h", "d", "month", "year"]
 
 fn duration(quantity: Str, unit_index: Int) -> Definition {
+  require 0 <= unit_index < time_units.size
+
   Definition { quantity, unit: time_units[unit_index] }
 }
 

@@ -1,5 +1,6 @@
 // What a record measures: its value information field (VIF) and that field's extensions (VIFEs).
 // The chain begins with a unit code, and each byte after that modifies it.
+import ./dif { max_extensions }
 import ./hex
 import ./units { Code, Definition }
 
@@ -80,21 +81,27 @@ pub Unknown is Shown {
   }
 }
 
-pub data Meaning { definition: Definition, is_future: Bool }
+// A definition once its modifiers have been applied.
+pub data Meaning { quantity: Text, unit: Text, exponent: Int, kind: units.Kind, is_future: Bool }
 
-// Applies a chain's modifiers to the definition of its unit code. Qualifiers become part of the
-// quantity's name, so that a search for plain "energy" doesn't find a limit or a pulse's weight.
+// Qualifiers become part of the quantity's name, so that a search for plain "energy" doesn't find a
+// limit or a pulse's weight.
 pub fn modify(base: Definition, modifiers: [u8]) -> Meaning fails Unknown {
+  require modifiers.size <= max_extensions
+
   claim if succeeds { modifiers.all(byte => is_known(byte % 128)) }
   claim if base.kind is :amount and modifiers.all(byte => is_known(byte % 128)) { succeeds }
   claim if succeeds {
-    result.definition.exponent == base.exponent + modifiers.sum(byte => power_of_ten(byte % 128))
-      and result.definition.kind == base.kind
+    result.exponent == base.exponent + modifiers.sum(byte => power_of_ten(byte % 128))
+      and -90 <= result.exponent <= 60
+      and result.kind == base.kind
       and result.is_future == modifiers.any(byte => byte % 128 == 0x7e)
   }
 
-  var definition = base, is_future = false
-  for byte in modifiers {
+  var quantity = base.quantity, unit = base.unit, exponent = Int(base.exponent), is_future = false
+  for n, byte in modifiers {
+    invariant -30 - 6 * n <= exponent <= 30 + 3 * n
+
     code = byte & 0x7f
     change = modifier(code) else fail :modifier_code(code)
     if change is :scale(_) | :per(_) and base.kind is not :amount | :count {
@@ -103,18 +110,14 @@ pub fn modify(base: Definition, modifiers: [u8]) -> Meaning fails Unknown {
 
     match change {
       :no_error => {}
-      :scale(exponent) => definition.exponent += exponent
-      :per(unit) => definition.unit = if definition.unit.is_empty() {
-        "1/{unit}"
-      } else {
-        "{definition.unit}/{unit}"
-      }
-      :qualifier(words) => definition.quantity += " ({words})"
+      :scale(power) => exponent += power
+      :per(divisor) => unit += if unit.is_empty() { "1/{divisor}" } else { "/{divisor}" }
+      :qualifier(words) => quantity += " ({words})"
       :future => is_future = true
     }
   }
 
-  Meaning { definition, is_future }
+  Meaning { quantity, unit, exponent, kind: base.kind, is_future }
 }
 
 pub spec fn is_known(code: u8) -> Bool {

@@ -2,9 +2,9 @@ fn describe(line: Str) -> Text {
   bytes = hex.parse(line)
   parts = chain(bytes[0], bytes[1..])
   base = units.standard(parts.code) else return "{Unknown.unit_code(parts.code)}"
-  Meaning { definition, is_future } = modify(base, parts.modifiers) catch e { return "{e}" }
-  tense = if is_future { "future " } else { "" }
-  "{tense}{definition.quantity} 1e{definition.exponent} {definition.unit}".trim()
+  meaning = modify(base, parts.modifiers) catch e { return "{e}" }
+  tense = if meaning.is_future { "future " } else { "" }
+  "{tense}{meaning.quantity} 1e{meaning.exponent} {meaning.unit}".trim()
 }
 
 test "every scale in a chain counts" {
