@@ -5,13 +5,16 @@ import cli
 import io
 import printf
 import system
-import ./report
+import ./report { Format }
 
 // Decodes wired M-Bus telegrams, written in hexadecimal with one on each line. With no FILE, it
 // reads standard input.
-data Options { files: List<cli.FileOrDash> }
+data Options {
+  files: List<cli.FileOrDash>,
+  format: Format = :table,  // how to show the readings
+}
 
-Options is cli.Cli { files as "FILE" }
+Options is cli.Cli { files as "FILE", format as "-f --format" }
 
 const exit_refused: u8 = 1
 const exit_unusable: u8 = 2
@@ -21,13 +24,13 @@ fn complain(exit_code: u8, message: Str) -> u8 {
 }
 
 // Prints a report for each line, carrying on after one that's refused, and returns the exit code.
-fn decode_capture(file: cli.File?) -> u8 {
+fn decode_capture(file: cli.File?, format: Format) -> u8 {
   name = if file is some(named) { printf.replace_control_chars(named.text()) } else { "stdin" }
   var exit_code = u8(0), line_number = 0, has_telegram = false
   io.reader_or_stdin(file?.path()).each_line(line => {
     line_number += 1
     source = "{name}:{line_number}"
-    outcome = report.for_line(source, line)
+    outcome = report.for_line(source, line, format)
     has_telegram = has_telegram or outcome.is_telegram
     io.with_stdout(add => add(outcome.output))
     if outcome.problem is some(problem) {
@@ -42,9 +45,16 @@ fn decode_capture(file: cli.File?) -> u8 {
 
 fn main() -> u8 {
   options = cli.read<Options>("mbus") catch e { return cli.report(e) }
-  if options.files.is_empty() { return decode_capture(none) }
+  io.with_stdout(add => add(report.heading(options.format))) catch e {
+    return complain(exit_unusable, "{e}")
+  }
+
+  if options.files.is_empty() { return decode_capture(none, options.format) }
 
   var exit_code = u8(0)
-  for file in options.files { exit_code = max(exit_code, decode_capture(file.file())) }
+  for file in options.files {
+    exit_code = max(exit_code, decode_capture(file.file(), options.format))
+  }
+
   exit_code
 }

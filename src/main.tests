@@ -28,6 +28,48 @@ test "readings are shown as a table" with scenarios {
   })
 }
 
+test "CSV has one heading, and a line for each record" with scenarios {
+  with_tool(() => {
+    records = "42 6C 5F 3C 02 62 F1 FF 42 6F AA BB 0D FD 11 04 31 2C 41 3D 1F"
+    result = run_command("--format csv water.hex -", input: answer(records))
+    water = "water.hex:1,12345678,PAD,water,ok"
+    heat = "stdin:1,06855817,KAM,heat (outlet),ok"
+
+    // The writer quotes all of a row in which a cell begins with a sign.
+    quoted = `"stdin:1","06855817","KAM","heat (outlet)","ok"`
+    expect result == CommandResult {
+      stdout: """
+        source,meter,manufacturer,medium,meter_status,record,status,period,storage,tariff,subunit,function,quantity,value,unit,note,raw
+        {water},1,decoded,current,0,0,0,instantaneous,volume,12.565,m3,,03 13 15 31 00
+        {water},2,decoded,saved,5,0,0,maximum,volume flow,0.113,m3/h,,DA 02 3B 13 01
+        {water},3,decoded,current,0,2,1,instantaneous,energy,218370,Wh,,8B 60 04 37 18 02
+        {heat},1,decoded,saved,1,0,0,instantaneous,date,2026-12-31,,,42 6C 5F 3C
+        {quoted},"2","decoded","current","0","0","0","instantaneous","temperature difference","-1.5","K","","02 62 F1 FF"
+        {heat},3,undecoded,,1,0,0,instantaneous,,,,unknown unit code 6F,42 6F AA BB
+        {quoted},"4","decoded","current","0","0","0","instantaneous","customer","'=A,1","","","0D FD 11 04 31 2C 41 3D"
+        {heat},5,undecoded,,,,,,,,,manufacturer-specific data (more records follow in the next telegram),1F
+
+        """,
+    }
+  })
+}
+
+test "JSON has a line for each telegram, and no unit for an undecoded record" with scenarios {
+  with_tool(() => {
+    result = run_command("-f json", input: answer("C4 61 13 15 31 00 00 01 6F AA"))
+    expect result == CommandResult {
+      stdout: `{"source":"stdin:1","meter":"06855817","manufacturer":"KAM","version":8,`
+        + `"medium":"heat (outlet)","meter_status":"ok","address":5,"access_number":42,"records":[`
+        + `{"record":1,"status":"decoded","period":"saved","storage":3,"tariff":2,"subunit":1,`
+        + `"function":"instantaneous","quantity":"volume","value":"12.565","unit":"m3",`
+        + `"raw":"C4 61 13 15 31 00 00"},`
+        + `{"record":2,"status":"undecoded","storage":0,"tariff":0,"subunit":0,`
+        + `"function":"instantaneous","note":"unknown unit code 6F","raw":"01 6F AA"}]}`
+        + "\n",
+    }
+  })
+}
+
 test "a refused line prints no readings, and the lines after it are still read" with scenarios {
   with_tool(() => {
     damaged = documented.replace("15 31", "16 31")

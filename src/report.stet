@@ -1,13 +1,21 @@
 // What to print for one line of a capture.
+import ./exports
 import ./hex
 import ./listing
 import ./telegram
+
+pub type Format = table | csv | json
+
+// What comes before the first telegram.
+pub fn heading(format: Format) -> Str {
+  if format is :csv { exports.csv_heading } else { "" }
+}
 
 // The output is for standard output, and the problem says why the line was refused.
 pub data Report { output: Text = "", problem: Text? = none, is_telegram: Bool = true }
 
 // The source names the line, as in "capture.hex:3".
-pub fn for_line(source: Str, line: [u8]) -> Report {
+pub fn for_line(source: Str, line: [u8], format: Format) -> Report {
   bytes = hex.parse(line) catch problem { return Report { problem: "{problem}" } }
   if bytes.is_empty() or telegram.other_traffic(bytes) is not none {
     return Report { is_telegram: false }
@@ -17,5 +25,11 @@ pub fn for_line(source: Str, line: [u8]) -> Report {
     return Report { problem: "offset {refusal.offset}: {refusal.reason}" }
   }
 
-  Report { output: listing.render(source, decoded) }
+  output = match format {
+    :table => listing.render(source, decoded)
+    :csv => exports.as_csv(source, decoded)
+    :json => exports.as_json(source, decoded)
+  }
+
+  Report { output }
 }

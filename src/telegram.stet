@@ -71,7 +71,7 @@ fn outcome_of(item: Item) -> Outcome {
     :filler => :undecoded("idle filler")
     :manufacturer_data(false) => :undecoded("manufacturer-specific data")
     :manufacturer_data(true) =>
-      :undecoded("manufacturer-specific data; more records follow in the next telegram")
+      :undecoded("manufacturer-specific data (more records follow in the next telegram)")
   }
 }
 
