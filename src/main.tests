@@ -83,6 +83,15 @@ test "a refused line prints no readings, and the lines after it are still read" 
   })
 }
 
+test "an explanation also covers the lines that give no readings" with scenarios {
+  with_tool(() => {
+    result = run_command("-f explain", input: "E5\n69\n{documented}")
+    expect result.exit_code == 1
+    expect result.stdout.starts_with("stdin:1: skipped an acknowledgement\n\nstdin:2: refused")
+    expect result.stdout.contains("stdin:3: telegram of 37 bytes")
+  })
+}
+
 test "each file is read, even after one that's missing" with scenarios {
   with_tool(() => {
     result = run_command("gone.hex water.hex -", input: answer(""))

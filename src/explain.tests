@@ -1,0 +1,97 @@
+import ./samples { answer }
+import ./telegram
+
+fn explained(line: Str) -> Text {
+  bytes = hex.parse(line)
+  decoded = telegram.decode(bytes) catch refusal {
+    return render_refusal("stdin:1", bytes, refusal)
+  }
+
+  render("stdin:1", decoded)
+}
+
+test "each byte is explained, but no unit is named in a chain with an unknown byte" {
+  sample = answer(
+    "CC 9F 60 FB 81 74 78 56 34 12 2F 01 86 BD 74 05 0D FC 22 02 6C 67 D1 07 0F 01 02 03 04 05 06 07"
+  )
+  expect explained(sample) == """
+      stdin:1: telegram of 53 bytes
+        long frame
+            0  68                 start
+            1  2F 2F              length 47, sent twice
+            3  68                 start
+            4  08                 control: a meter's answer
+            5  05                 address 5
+            6  72                 CI: variable data, lowest byte first
+        header
+            7  17 58 85 06        meter 06855817
+           11  2D 2C              manufacturer KAM
+           13  08                 version 8
+           14  04                 medium: heat (outlet)
+           15  2A                 access number 42
+           16  00                 status: ok
+           17  00 00              signature: names no encryption
+        record 1: saved energy, 123456.78 MWh (instantaneous, storage 31, tariff 9, subunit 2)
+           19  CC                 DIF: 8-digit BCD; instantaneous; storage bit 0 = 1
+           20  9F                 DIFE: storage bits 4-1 = 1111; tariff bits 1-0 = 01; subunit bit 0 = 0
+           21  60                 DIFE: storage bits 8-5 = 0000; tariff bits 3-2 = 10; subunit bit 1 = 1
+           22  FB                 VIF: the unit code is in the next byte
+           23  81                 VIFE: energy, in MWh
+           24  74                 VIFE: times 10^-2
+           25  78 56 34 12        data: 123456.78 MWh
+           29  2F                 idle filler
+        record 2: UNDECODED, unknown extension 3D (instantaneous, storage 0, tariff 0, subunit 0)
+           30  01                 DIF: 8-bit integer; instantaneous; storage bit 0 = 0
+           31  86                 VIF: unit code 06, not decoded
+           32  BD                 VIFE: extension 3D, not decoded
+           33  74                 VIFE: extension 74, not decoded
+           34  05                 data, not decoded
+        record 3: current named by the meter, -7 gl/h (instantaneous, storage 0, tariff 0, subunit 0)
+           35  0D                 DIF: variable length; instantaneous; storage bit 0 = 0
+           36  FC                 VIF: named by the meter, in gl
+           37  22                 VIFE: per h
+           38  02 6C 67           the unit's length, and its text in reverse
+           41  D1                 length: 2-digit negative BCD
+           42  07                 data: -7 gl/h
+        record 4: UNDECODED, manufacturer-specific data
+           43  0F                 DIF: the rest is the manufacturer's
+           44  01 02 03 04 05 06  not decoded
+           50  07
+        end of frame
+           51  C6                 checksum, correct
+           52  16                 stop
+
+
+      """
+}
+
+test "a refusal points at the byte that's wrong or missing" {
+  expect explained("68 04 04 68 08 05 70 FF 7D 16") == """
+    stdin:1: refused, so it has no readings
+          0  68 04 04 68 08 05
+          6  70 FF
+          8  7D                 <-- the checksum is 7D, but the bytes add up to 7C
+          9  16
+
+
+    """
+
+  expect explained("68 04 04 68 08") == """
+    stdin:1: refused, so it has no readings
+          0  68 04 04 68 08
+          5                     <-- the frame is cut short
+
+
+    """
+}
+
+test "any telegram's explanation shows each byte once, at its offset" (payload: List<u8>) {
+  sample = answer(hex.spaced(payload.first_items(240)))
+  var shown = List<u8>()
+  for row in explained(sample).lines().filter(row => row.starts_with("    ")) {
+    expect row.first_bytes(7).trim().to_int() == shown.size
+    shown.append(hex.parse(row.bytes.first_items(27)[7..]))
+  }
+
+  expect shown == hex.parse(sample)
+}
