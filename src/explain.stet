@@ -5,6 +5,7 @@ import ./hex
 import ./reading { Outcome }
 import ./records { Record }
 import ./telegram { Entry, Refusal, Telegram }
+import ./unit_table { UnitTable }
 import ./units { Definition }
 import ./vif
 
@@ -13,7 +14,7 @@ const bytes_per_line = 6
 // The steps follow the telegram in order, and each field takes the next `size` bytes.
 type Step = heading(Text) | field(size: Size, meaning: Text)
 
-pub fn render(source: Str, telegram: Telegram) -> Text {
+pub fn render(source: Str, telegram: Telegram, known: UnitTable) -> Text {
   var steps = opening_steps(telegram), number = 0
   for entry in telegram.entries {
     if entry.item.content is not :filler {
@@ -21,7 +22,7 @@ pub fn render(source: Str, telegram: Telegram) -> Text {
       steps.push(:heading("record {number}: {summary(entry)}"))
     }
 
-    steps.append(entry_steps(entry))
+    steps.append(entry_steps(entry, known))
   }
 
   steps.append([:heading("end of frame"), :field(1, "checksum, correct"), :field(1, "stop")])
@@ -73,14 +74,15 @@ fn summary(entry: Entry) -> Text {
   "{outcome} ({function}, storage {storage}, tariff {tariff}, subunit {subunit})"
 }
 
-fn entry_steps(entry: Entry) -> List<Step> {
+fn entry_steps(entry: Entry, known: UnitTable) -> List<Step> {
   match entry.item.content {
     :filler => [:field(1, "idle filler")]
     :manufacturer_data(_) => {
       size = Size.of(entry.item.raw.size - 1) else panic("an item begins with its DIF")
       [:field(1, "DIF: the rest is the manufacturer's"), :field(size, "not decoded")]
     }
-    :record(record) => dif_steps(record) + vif_steps(record) + data_steps(record, entry.outcome)
+    :record(record) =>
+      dif_steps(record) + vif_steps(record, known) + data_steps(record, entry.outcome)
   }
 }
 
@@ -117,14 +119,14 @@ fn data_name(record: Record) -> Text {
   }
 }
 
-fn vif_steps(record: Record) -> List<Step> {
+fn vif_steps(record: Record, known: UnitTable) -> List<Step> {
   chain = vif.chain(record.vif, record.vifes)
   modifiers = chain.modifiers.filter_map(byte => vif.modifier(byte & 0x7f))
 
   // One unknown byte may change what all the others mean, so then none of them is interpreted.
   var code = "unit code {chain.code}, not decoded"
   var extensions = chain.modifiers.map(byte => "extension {hex.pair(byte & 0x7f)}, not decoded")
-  if reading.define(record) is some(base) and modifiers.size == chain.modifiers.size {
+  if reading.define(record, known) is some(base) and modifiers.size == chain.modifiers.size {
     code = describe(base)
     extensions = modifiers.map(modifier => describe_modifier(modifier))
   }

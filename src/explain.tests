@@ -3,11 +3,11 @@ import ./telegram
 
 fn explained(line: Str) -> Text {
   bytes = hex.parse(line)
-  decoded = telegram.decode(bytes) catch refusal {
+  decoded = telegram.decode(bytes, UnitTable.standard()) catch refusal {
     return render_refusal("stdin:1", bytes, refusal)
   }
 
-  render("stdin:1", decoded)
+  render("stdin:1", decoded, UnitTable.standard())
 }
 
 test "each byte is explained, but no unit is named in a chain with an unknown byte" {

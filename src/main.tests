@@ -92,6 +92,33 @@ test "an explanation also covers the lines that give no readings" with scenarios
   })
 }
 
+test "a user's code is decoded, and scaled by its extensions" with scenarios {
+  with_tool(() => {
+    write_file("units.csv", "code,quantity,unit,exponent\nFB 02,reactive energy,kVARh,-1\n")
+    input = answer("42 FB 82 74 39 30")
+    expect run_command("-f csv", input).stdout
+      .contains(",undecoded,,1,0,0,instantaneous,,,,unknown")
+    expect run_command("-f csv --units units.csv", input).stdout
+      .contains(",decoded,saved,1,0,0,instantaneous,reactive energy,12.345,kVARh,")
+
+    expect run_command("-f explain -u units.csv", input).stdout
+      .contains("VIFE: reactive energy, in 10^-1 kVARh")
+  })
+}
+
+test "a bad unit table stops the command before any output" with scenarios {
+  with_tool(() => {
+    expect run_command("-f csv -u units.csv water.hex")
+      == CommandResult { exit_code: 2, stderr: "mbus: \"units.csv\": no such file or folder\n" }
+
+    write_file("units.csv", "code,quantity,unit,exponent\n13,volume,l,0\n")
+    expect run_command("-f csv -u units.csv water.hex") == CommandResult {
+      exit_code: 2,
+      stderr: "mbus: units.csv:2: this code is built in, and can't be changed\n",
+    }
+  })
+}
+
 test "each file is read, even after one that's missing" with scenarios {
   with_tool(() => {
     result = run_command("gone.hex water.hex -", input: answer(""))

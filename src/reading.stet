@@ -5,6 +5,7 @@ import ./dif
 import ./hex
 import ./number { Number }
 import ./records { Record }
+import ./unit_table { UnitTable }
 import ./units { Definition }
 import ./vif
 
@@ -36,12 +37,14 @@ pub table BadData | message: Str {
 // An undecoded record has no place for a value or a unit, so that no output can show one.
 pub type Outcome = decoded(Reading) | undecoded(reason: Text)
 
-pub fn decode(record: Record) -> Outcome {
+pub fn decode(record: Record, known: UnitTable) -> Outcome {
   spec chain = vif.chain(record.vif, record.vifes)
 
   // Nothing is guessed.
   claim if result is :decoded(_) {
-    (chain.code == vif.plain_text_code or units.standard(chain.code) is not none)
+    (chain.code == vif.plain_text_code
+        or units.standard(chain.code) is not none
+        or known.added.has(chain.code))
       and chain.modifiers.all(byte => vif.is_known(byte % 128))
   }
 
@@ -56,12 +59,12 @@ pub fn decode(record: Record) -> Outcome {
   // An integer or a BCD number is scaled by its unit code and by every modifier.
   claim if result is :decoded(reading)
       and reading.value is :number(amount)
-      and define(record) is some(base)
+      and define(record, known) is some(base)
       and record.encoding is not :real {
     amount.exponent == base.exponent + chain.modifiers.sum(byte => vif.power_of_ten(byte % 128))
   }
 
-  reading = read(record) catch e {
+  reading = read(record, known) catch e {
     return match e {
       vif.Unknown(unknown) => :undecoded("{unknown}")
       BadData(bad) => :undecoded(bad.message)
@@ -71,9 +74,9 @@ pub fn decode(record: Record) -> Outcome {
   :decoded(reading)
 }
 
-fn read(record: Record) -> Reading {
+fn read(record: Record, known: UnitTable) -> Reading {
   chain = vif.chain(record.vif, record.vifes)
-  base = define(record) else fail vif.Unknown.unit_code(chain.code)
+  base = define(record, known) else fail vif.Unknown.unit_code(chain.code)
   meaning = vif.modify(base, chain.modifiers)
   storage = dif.register(record.dif, record.difes).storage
   Reading {
@@ -85,9 +88,9 @@ fn read(record: Record) -> Reading {
 }
 
 // What the record's unit code means, before any modifiers.
-pub fn define(record: Record) -> Definition? {
+pub fn define(record: Record, known: UnitTable) -> Definition? {
   code = vif.chain(record.vif, record.vifes).code
-  if code != vif.plain_text_code { return units.standard(code) }
+  if code != vif.plain_text_code { return known.define(code) }
   Definition { quantity: "named by the meter", unit: read_text(record.unit_text[1..]) }
 }
 

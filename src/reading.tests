@@ -4,7 +4,7 @@ fn describe(line: Str) -> Text {
   bytes = hex.parse(line)
   items = records.split(bytes)
   [records.Item { content: :record(record), .. }] = items else panic("expected one record")
-  match decode(record) {
+  match decode(record, UnitTable.standard()) {
     :decoded(reading) =>
       "{reading.period} {reading.quantity}: {reading.value} {reading.unit}".trim()
     :undecoded(reason) => "undecoded: {reason}"

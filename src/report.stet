@@ -4,6 +4,7 @@ import ./exports
 import ./hex
 import ./listing
 import ./telegram
+import ./unit_table { UnitTable }
 
 pub type Format = table | csv | json | explain
 
@@ -16,7 +17,7 @@ pub fn heading(format: Format) -> Str {
 pub data Report { output: Text = "", problem: Text? = none, is_telegram: Bool = true }
 
 // The source names the line, as in "capture.hex:3".
-pub fn for_line(source: Str, line: [u8], format: Format) -> Report {
+pub fn for_line(source: Str, line: [u8], format: Format, known: UnitTable) -> Report {
   bytes = hex.parse(line) catch problem { return Report { problem: "{problem}" } }
   if bytes.is_empty() { return Report { is_telegram: false } }
   if telegram.other_traffic(bytes) is some(traffic) {
@@ -24,7 +25,7 @@ pub fn for_line(source: Str, line: [u8], format: Format) -> Report {
     return Report { output, is_telegram: false }
   }
 
-  decoded = telegram.decode(bytes) catch refusal {
+  decoded = telegram.decode(bytes, known) catch refusal {
     output = if format is :explain { explain.render_refusal(source, bytes, refusal) } else { "" }
     return Report { output, problem: "offset {refusal.offset}: {refusal.reason}" }
   }
@@ -33,7 +34,7 @@ pub fn for_line(source: Str, line: [u8], format: Format) -> Report {
     :table => listing.render(source, decoded)
     :csv => exports.as_csv(source, decoded)
     :json => exports.as_json(source, decoded)
-    :explain => explain.render(source, decoded)
+    :explain => explain.render(source, decoded, known)
   }
 
   Report { output }

@@ -4,6 +4,7 @@ import ./header { Header }
 import ./hex
 import ./reading { Outcome }
 import ./records { Item }
+import ./unit_table { UnitTable }
 
 const variable_data = 0x72
 const records_offset = frame.payload_offset + header.size
@@ -15,7 +16,7 @@ pub data Telegram { bytes: [u8], address: u8, header: Header, entries: List<Entr
 // The offset counts from the frame's first byte, which is 0.
 pub data Refusal { offset: Size, reason: Text }
 
-pub fn decode(bytes: [u8]) -> Telegram fails Refusal {
+pub fn decode(bytes: [u8], known: UnitTable) -> Telegram fails Refusal {
   claim if succeeds { frame.is_intact(bytes) }
 
   // There's an entry for every record, so one that can't be measured refuses them all.
@@ -51,7 +52,7 @@ pub fn decode(bytes: [u8]) -> Telegram fails Refusal {
     fail Refusal { offset: records_offset + malformed.offset, reason: "{malformed.flaw}" }
   }
 
-  entries = items.map(item => Entry { item, outcome: outcome_of(item) })
+  entries = items.map(item => Entry { item, outcome: outcome_of(item, known) })
   Telegram { bytes, address: link.address, header: meter, entries }
 }
 
@@ -65,9 +66,9 @@ table unsupported_content(content_type: u8) -> Text {
   else         => "only variable data (CI 72) is supported, and this is CI {hex.pair(content_type)}"
 }
 
-fn outcome_of(item: Item) -> Outcome {
+fn outcome_of(item: Item, known: UnitTable) -> Outcome {
   match item.content {
-    :record(record) => reading.decode(record)
+    :record(record) => reading.decode(record, known)
     :filler => :undecoded("idle filler")
     :manufacturer_data(false) => :undecoded("manufacturer-specific data")
     :manufacturer_data(true) =>

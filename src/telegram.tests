@@ -2,7 +2,10 @@ import ./samples { answer, documented, framed }
 
 fn summary(line: Str) -> Text {
   bytes = hex.parse(line)
-  telegram = decode(bytes) catch refusal { return "{refusal.offset}: {refusal.reason}" }
+  telegram = decode(bytes, UnitTable.standard()) catch refusal {
+    return "{refusal.offset}: {refusal.reason}"
+  }
+
   outcomes = telegram.entries.map(entry => match entry.outcome {
     :decoded(reading) => "{reading.value} {reading.unit}"
     :undecoded(reason) => reason
@@ -27,11 +30,11 @@ test "a broken record refuses the intact ones before it" {
 test "a telegram that's cut short or has a changed byte is refused" {
   bytes = hex.parse(documented)
   for at in 0..bytes.size {
-    expect decode(bytes[..at]) fails Refusal { .. }
+    expect decode(bytes[..at], UnitTable.standard()) fails Refusal { .. }
     for flip in u8(1)..=255 {
       var changed = copy bytes
       changed[at] ^= flip
-      expect decode(changed) fails Refusal { .. }
+      expect decode(changed, UnitTable.standard()) fails Refusal { .. }
       expect other_traffic(changed) is none
     }
   }
