@@ -3,6 +3,11 @@
 ## Open questions
 - The text of EN 13757-3 wasn't at hand, and nor was a meter. The code tables follow the well-known
   M-Bus documentation from memory. Can someone compare them with the standard before the first bill?
+- Should any signature other than 00 00 be refused? Only security modes 1 to 15 are taken as
+  encrypted, since older meters send values such as FF FF with plain records.
+- Newer editions give two more things a meaning, which older meters send as ordinary data. Should
+  they be followed? The lowest signed integer is shown as a number and not as "invalid", and a last
+  DIFE of 00 adds nothing, and doesn't turn the storage number into a register number.
 
 ## Rules that must always hold
 1. Last year's total never passes for today's: every bit of a record's storage number, tariff and
@@ -12,3 +17,27 @@
 4. Scaling never loses a digit: I get exactly the meter's number times its power of ten.
 5. No record goes missing, and no byte is read as part of the wrong record.
 6. My own unit table can add codes, but can't change what a standard code means.
+
+## Other rules
+- Intact acknowledgements, requests and commands from the master are skipped without complaint.
+- Any other frame that isn't a meter's plain answer with CI 72 is refused, and so is a line with
+  anything after the stop byte. Offsets in messages count from 0, and lines and columns from 1.
+- A record whose length can't be known refuses its whole telegram: a reserved DIF or length code, or
+  more than ten extensions in a chain.
+- A plain-text unit is expected after the VIFEs. If such a record has VIFEs and its text has control
+  characters, as happens when a meter sends the text first, the telegram is refused.
+- A record with no usable value is undecoded too: no data, a BCD digit above 9, an infinity or NaN, an
+  invalid or recurring date, or an error extension. A highest BCD digit of F is a minus sign.
+- Additive corrections and the extensions for the date or duration of an event are undecoded.
+- An undecoded record keeps its storage number, tariff and subunit, but has no period, since an
+  unknown extension might change it.
+- Units are the standard's own, in ASCII, and are never converted, so 37,351 kWh may show in Wh.
+- Trailing zeros show the meter's resolution. A real is written exactly, as in 21.299999237060546875.
+- A qualifier is part of the quantity's name, as in "energy (negative contributions only)".
+- Without century bits, years run from 1981 to 2080. Times are the meter's own, with no zone.
+- BCD identifiers keep their leading zeros, flags are in hexadecimal, and control characters and
+  backslashes in a meter's text are written as in `\x1B`.
+- Telegrams aren't joined. If more records follow in the next one, the last row's note says so.
+- Idle fillers aren't records, and only the explanation shows them.
+- In CSV, text that a spreadsheet would run as a formula gets a `'` in front. In JSON, values are
+  strings, and a field with nothing to say is left out.
