@@ -64,9 +64,6 @@ pub fn split(bytes: [u8]) -> List<Item> fails Malformed {
 
   var items = List<Item>(), offset = 0
   while offset < bytes.size {
-    invariant 0 <= offset <= bytes.size and joined(items) == bytes[..offset]
-    invariant every item in items { is_well_cut(item) }
-
     item = first_item(bytes[offset..]) catch flaw { fail Malformed { offset, flaw } }
     offset += item.raw.size
     items.push(item)

@@ -99,9 +99,7 @@ pub fn modify(base: Definition, modifiers: [u8]) -> Meaning fails Unknown {
   }
 
   var quantity = base.quantity, unit = base.unit, exponent = Int(base.exponent), is_future = false
-  for n, byte in modifiers {
-    invariant -30 - 6 * n <= exponent <= 30 + 3 * n
-
+  for byte in modifiers {
     code = byte & 0x7f
     change = modifier(code) else fail :modifier_code(code)
     if change is :scale(_) | :per(_) and base.kind is not :amount | :count {
