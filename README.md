@@ -57,8 +57,9 @@ twice, or one that's built in or manufacturer-specific.
   filler, and no chain of extensions is cut in two. The size of a record's data is only tested.
 - A record is decoded only if its unit is in a table or in the record's own text, and all of its
   extensions are known. An undecoded record's row has no quantity, value or unit.
-- An integer's or a BCD number's power of ten is its unit code's plus all of its extensions'. Writing
-  it out moves every digit by just that many places. Reading the number from its bytes is only tested.
+- An integer's or a BCD number's power of ten is its unit code's plus all of its extensions'. Placing
+  the decimal point moves every digit by just that many places. Reading the digits and the sign from
+  the bytes, and joining these steps in the output, are only tested.
 - A user's table doesn't change the meaning of a built-in code.
 - No index or sum in the decoder goes out of range. A few internal assumptions and the count of lines
   are checked at run time.

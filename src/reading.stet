@@ -89,6 +89,10 @@ fn read(record: Record, known: UnitTable) -> Reading {
 
 // What the record's unit code means, before any modifiers.
 pub fn define(record: Record, known: UnitTable) -> Definition? {
+  claim if units.standard(vif.chain(record.vif, record.vifes).code) is some(built_in) {
+    result == built_in
+  }
+
   code = vif.chain(record.vif, record.vifes).code
   if code != vif.plain_text_code { return known.define(code) }
   Definition { quantity: "named by the meter", unit: read_text(record.unit_text[1..]) }

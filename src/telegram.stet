@@ -24,6 +24,17 @@ pub fn decode(bytes: [u8], known: UnitTable) -> Telegram fails Refusal {
     records.joined(result.entries.map(entry => entry.item)) == bytes[19..bytes.size - 2]
   }
 
+  // Each reading comes from the record that it stands beside.
+  claim if succeeds {
+    every entry in result.entries {
+      if entry.item.content is :record(record) {
+        entry.outcome == reading.decode(record, known)
+      } else {
+        entry.outcome is :undecoded(_)
+      }
+    }
+  }
+
   link = frame.parse(bytes) catch damage {
     fail Refusal { offset: damage.offset(), reason: "{damage}" }
   }
