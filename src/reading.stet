@@ -101,6 +101,10 @@ pub fn define(record: Record, known: UnitTable) -> Definition? {
 fn read_value(record: Record, meaning: vif.Meaning) -> Value fails BadData {
   proved require -90 <= meaning.exponent <= 60
 
+  claim if succeeds and result is :number(amount) and record.encoding is not :real {
+    amount.exponent == meaning.exponent
+  }
+
   data = record.data
   if data.is_empty() { fail :no_data }
   is_fixed_integer = record.encoding is :integer and record.data_length.is_empty()
@@ -123,6 +127,8 @@ fn read_value(record: Record, meaning: vif.Meaning) -> Value fails BadData {
 
 // The record's number, before it's scaled.
 fn read_number(record: Record) -> Number fails BadData {
+  claim if succeeds and record.encoding is not :real { result.exponent == 0 }
+
   data = record.data
   match record.encoding {
     :integer => number.signed(data)
