@@ -28,3 +28,42 @@ test "the signature says whether the records are encrypted" {
   expect Header { ..sample(), signature: each(0x0100, 0x0510, 0x8f00) }.is_encrypted()
   expect not Header { ..sample(), signature: each(0, 0x00ff, 0xb627, 0xffff) }.is_encrypted()
 }
+
+test "every medium has its name, or else its number" {
+  names: List<Text> = [
+    "other",
+    "oil",
+    "electricity",
+    "gas",
+    "heat (outlet)",
+    "steam",
+    "warm water",
+    "water",
+    "heat cost allocator",
+    "compressed air",
+    "cooling (outlet)",
+    "cooling (inlet)",
+    "heat (inlet)",
+    "heat and cooling",
+    "bus component",
+    "medium 0F",
+    "medium 10",
+    "medium 11",
+    "medium 12",
+    "medium 13",
+    "medium 14",
+    "hot water",
+    "cold water",
+  ]
+
+  for code in u8(0)..=255 {
+    expect medium_name(code) == (names.get(code) else "medium {hex.pair(code)}")
+  }
+}
+
+test "each state and flag of the status has its own words" {
+  statuses = [u8(0x01), 0x02, 0x03, 0x04, 0x08, 0x10, 0x20, 0x40, 0x80]
+  expect statuses.map(status => Header { ..sample(), status }.status_text()).join("; ")
+    == "busy; application error; abnormal condition; power low; permanent error; temporary error; "
+      + "manufacturer bit 5; manufacturer bit 6; manufacturer bit 7"
+}

@@ -1,3 +1,5 @@
+import ./reference
+
 fn describe(page: Page, number: u8) -> Text {
   definition = standard(Code { page, number }) else return "unknown"
   "{definition.quantity} 1e{definition.exponent} {definition.unit}".trim()
@@ -64,4 +66,23 @@ test "reserved codes are unknown" {
   expect describe(:primary, each(0x6f, 0x7b, 0x7c, 0x7d, 0x7e, 0x7f)) == "unknown"
   expect describe(each(:fb, :fd, :ef), 0x7f) == "unknown"
   expect describe(:ef, 0x06) == "unknown"
+}
+
+test "every code has the reference's quantity, unit, scale and kind, or is unknown in both" {
+  for page in Page.all {
+    for number in u8(0)..0x80 {
+      found = standard(Code { page, number }).map(definition => reference.UnitCode {
+        page: page.name,
+        number,
+        quantity: definition.quantity,
+        unit: definition.unit,
+        exponent: definition.exponent,
+        kind: definition.kind.name,
+      })
+
+      expect found == reference.unit_codes.first_where(
+        code => code.page == page.name and code.number == number
+      )
+    }
+  }
 }

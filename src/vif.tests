@@ -1,3 +1,5 @@
+import ./reference
+
 fn describe(line: Str) -> Text {
   bytes = hex.parse(line)
   parts = chain(bytes[0], bytes[1..])
@@ -39,4 +41,22 @@ test "one unknown byte anywhere makes the whole chain unknown" {
 
 test "a date or an identifier can't be scaled" {
   expect describe(each("EC 74", "F8 74")) == "extension 74 only applies to a number"
+}
+
+test "every extension has the reference's effect, or is unknown in both" {
+  for number in u8(0)..0x80 {
+    found = describe("86 {hex.pair(number)}")
+    listed = reference.extensions.first_where(extension => extension.number == number) else {
+      expect modify(Definition { quantity: "energy" }, [number]) fails :modifier_code(_)
+      continue
+    }
+
+    expect found == match listed.effect {
+      :nothing => "energy 1e3 Wh"
+      :per => "energy 1e3 Wh/{listed.detail}"
+      :qualifier => "energy ({listed.detail}) 1e3 Wh"
+      :scale => "energy 1e{3 + (listed.detail.to_int() else panic("expected a power"))} Wh"
+      :future => "future energy 1e3 Wh"
+    }
+  }
 }
