@@ -15,6 +15,8 @@ pub fn Number.scaled(self, exponent: Int) -> Number {
 // Trailing zeros are kept, since they show the meter's resolution.
 pub Number is Shown {
   fn text(self) -> Text {
+    claim spells(result, self)
+
     sign = if @coefficient.negative { "-" } else { "" }
     "{sign}{move_point(@coefficient.magnitude.decimal(), @exponent)}"
   }
@@ -22,12 +24,9 @@ pub Number is Shown {
 
 // Writes a whole number's digits times 10^exponent.
 fn move_point(digits: Str, exponent: Int) -> Text {
-  require not digits.is_empty(), digits.bytes.all(byte => byte.is_digit())
+  proved require not digits.is_empty(), digits.bytes.all(byte => byte.is_digit())
 
-  // Every digit moves by exactly that many places, and all other places are zero.
-  claim every place: Int {
-    digit_at(result, place + exponent) == digit_at(digits, place)
-  }
+  claim is_shifted(result, digits, exponent)
 
   if exponent >= 0 {
     return if digits == "0" { "0" } else { digits + "0".repeat(exponent) }
@@ -41,6 +40,25 @@ fn move_point(digits: Str, exponent: Int) -> Text {
   }
 }
 
+// Whether the text is exactly the number, with its sign.
+pub spec fn spells(text: [u8], number: Number) -> Bool {
+  n = number.coefficient.value()
+  if n < 0 {
+    text.first() == '-' and is_shifted(text[1..], decimal(-n), number.exponent)
+  } else {
+    is_shifted(text, decimal(n), number.exponent)
+  }
+}
+
+// Every digit has moved by just that many places, and all other places are zero. There's a digit
+// before the point, and after it as many as the exponent calls for.
+spec fn is_shifted(text: [u8], digits: [u8], exponent: Int) -> Bool {
+  text.size > 0
+    and text[0] != '.'
+    and text.find('.') == (if exponent < 0 { some(text.size - 1 + exponent) } else { none })
+    and every place: Int { digit_at(text, place + exponent) == digit_at(digits, place) }
+}
+
 // The digit of a written number that's worth 10^place.
 spec fn digit_at(text: [u8], place: Int) -> u8 {
   point = text.find('.') else text.size
@@ -51,11 +69,18 @@ spec fn digit_at(text: [u8], place: Int) -> u8 {
 // All the encodings below are sent lowest byte first.
 
 pub fn unsigned(bytes: [u8]) -> Number {
+  claim result.is_exactly(little_endian(bytes), 0)
+
+  proof reversed_is_little_endian(bytes)
   Number { coefficient: Nat.from_bytes(bytes.reversed()).to_integer() }
 }
 
 // Two's complement, of any width.
 pub fn signed(bytes: [u8]) -> Number {
+  claim result.is_exactly(twos_complement(bytes), 0)
+
+  proof big.pow256_is_power_of_two(bytes.size)
+  proof highest_bit_is_sign(bytes)
   number = unsigned(bytes)
   is_negative = bytes.last() is some(highest) and highest >= 0x80
   if not is_negative { return number }
@@ -65,6 +90,9 @@ pub fn signed(bytes: [u8]) -> Number {
 // Binary-coded decimal, where a highest digit of F is a minus sign. Returns none for any other
 // digit above 9, which is how a meter shows that it has no value.
 pub fn signed_bcd(bytes: [u8]) -> Number? {
+  claim (result is not none) == (signed_bcd_value(bytes) is not none)
+  claim if result is some(number) and signed_bcd_value(bytes) is some(n) { number.is_exactly(n, 0) }
+
   if bytes.last() is some(highest) and highest >> 4 == 0x0f {
     return bcd(bytes[..bytes.size - 1] + [highest & 0x0f], is_negative: true)
   }
@@ -74,8 +102,15 @@ pub fn signed_bcd(bytes: [u8]) -> Number? {
 
 // Binary-coded decimal whose sign was sent separately.
 pub fn bcd(bytes: [u8], is_negative: Bool) -> Number? {
+  claim (result is not none) == is_bcd(bytes)
+  claim if result is some(number) {
+    number.is_exactly(if is_negative { -bcd_value(bytes) } else { bcd_value(bytes) }, 0)
+  }
+
   var magnitude = Integer.from_int(0)
-  for byte in reverse bytes {
+  for at, byte in reverse bytes {
+    invariant is_bcd(bytes[at..]) and magnitude.value() == bcd_value(bytes[at..])
+
     (tens, ones) = (Int(byte >> 4), Int(byte & 0x0f))
     if tens > 9 or ones > 9 { return none }
     magnitude = magnitude.mul_int(100).add_int(tens * 10 + ones)
@@ -86,6 +121,9 @@ pub fn bcd(bytes: [u8], is_negative: Bool) -> Number? {
 
 // The exact value of an IEEE 754 single, or none for an infinity or a NaN.
 pub fn real(bits: u32) -> Number? {
+  claim (result is not none) == is_finite(bits)
+  claim if result is some(number) { number.is_real(bits, 0) }
+
   biased_power = Int((bits >> 23) & 0xff)
   if biased_power == 0xff { return none }
 
@@ -96,14 +134,95 @@ pub fn real(bits: u32) -> Number? {
     power = biased_power - 150
   }
 
+  spec steps = mantissa * big.power(2, power + 149)
+  prove steps == real_magnitude(bits)
   while power < 0 and mantissa % 2 == 0 {
+    invariant -149 <= power and steps == mantissa * big.power(2, power + 149)
+
     mantissa /= 2
     power += 1
   }
 
   coefficient = Integer.from_int(if bits >> 31 == 1 { -mantissa } else { mantissa })
+  proof real_keeps_value(coefficient.value(), power)
   if power >= 0 { return Number { coefficient: coefficient.shl(power) } }
 
   // Halving is multiplying by five and moving the point.
   Number { coefficient: coefficient.mul(Integer.from_int(5).pow(-power)), exponent: power }
 }
+
+// What the encodings mean.
+
+pub spec fn Number.is_exactly(self, coefficient: Int, exponent: Int) -> Bool {
+  @coefficient.value() == coefficient and @exponent == exponent
+}
+
+// The upper half of the range stands for the negative numbers.
+pub spec fn twos_complement(bytes: [u8]) -> Int {
+  n = little_endian(bytes)
+  if 2 * n < pow256(bytes.size) { n } else { n - pow256(bytes.size) }
+}
+
+pub spec fn is_bcd(bytes: [u8]) -> Bool {
+  every byte in bytes { byte / 16 <= 9 and byte % 16 <= 9 }
+}
+
+pub spec fn bcd_value(bytes: [u8]) -> Int {
+  lowest = bytes.first() else return 0
+  Int(lowest % 16) + 10 * Int(lowest / 16) + 100 * bcd_value(bytes[1..])
+}
+
+pub spec fn signed_bcd_value(bytes: [u8]) -> Int? {
+  if is_bcd(bytes) { return bcd_value(bytes) }
+  highest = bytes[bytes.size - 1]
+  digits = bytes[..bytes.size - 1] + [highest % 16]
+  if highest / 16 == 15 and is_bcd(digits) { -bcd_value(digits) } else { none }
+}
+
+// A single has a sign bit, eight bits of exponent and 23 of fraction.
+pub spec fn is_finite(bits: u32) -> Bool { bits / (1 << 23) % 256 != 255 }
+
+// A finite single's magnitude, as a multiple of the smallest one, which is 2^-149.
+pub spec fn real_magnitude(bits: u32) -> Int {
+  (exponent, fraction) = (Int(bits) / (1 << 23) % 256, Int(bits) % (1 << 23))
+  if exponent == 0 { fraction } else { ((1 << 23) + fraction) * big.power(2, exponent - 1) }
+}
+
+// Whether this is exactly the single times 10^scale. Both sides are multiplied up to whole numbers.
+pub spec fn Number.is_real(self, bits: u32, scale: Int) -> Bool {
+  multiple = if bits >= 1 << 31 { -real_magnitude(bits) } else { real_magnitude(bits) }
+  0 <= scale - @exponent <= 149
+    and @coefficient.value() * big.power(2, 149) == multiple * big.power(10, scale - @exponent)
+}
+
+proof fn reversed_is_little_endian(bytes: [u8]) {
+  claim big_endian(bytes.reversed()) == little_endian(bytes)
+}
+
+proof fn highest_bit_is_sign(bytes: [u8]) {
+  claim (2 * little_endian(bytes) >= pow256(bytes.size))
+    == (bytes.last() is some(highest) and highest >= 0x80)
+
+  if bytes.size > 1 { highest_bit_is_sign(bytes[1..]) }
+}
+
+// Each way of finishing `real` keeps the value mantissa × 2^power.
+proof fn real_keeps_value(mantissa: Int, power: Int) {
+  require -149 <= power
+
+  claim if power >= 0 {
+    mantissa * big.power(2, power) * big.power(2, 149) == mantissa * big.power(2, power + 149)
+  } else {
+    mantissa * big.power(5, -power) * big.power(2, 149)
+      == mantissa * big.power(2, power + 149) * big.power(10, -power)
+  }
+
+  if power >= 0 {
+    big.exponents_add(2, power, 149)
+  } else {
+    big.exponents_add(2, power + 149, -power)
+    powers_of_ten(-power)
+  }
+}
+
+proof fn powers_of_ten(n: Int) { claim big.power(10, n) == big.power(2, n) * big.power(5, n) }
