@@ -6,7 +6,7 @@ import ./hex
 import ./number { Number }
 import ./records { Record }
 import ./unit_table { UnitTable }
-import ./units { Definition }
+import ./units { Definition, Kind }
 import ./vif
 
 pub type Value = number(Number) | text(Text) | date(Date) | date_time(DateTime)
@@ -48,6 +48,12 @@ pub fn decode(record: Record, known: UnitTable) -> Outcome {
       and chain.modifiers.all(byte => vif.is_known(byte % 128))
   }
 
+  // Nothing that can be read is left undecoded.
+  claim (result is :decoded(_))
+    == (define(record, known) is some(base)
+      and chain.modifiers.all(byte => vif.applies_to(base.kind, byte % 128))
+      and has_value(record, base.kind, vif.total_exponent(base, chain.modifiers)))
+
   // A value is current just if none of its bytes has a storage bit or says that it's in the future.
   claim if result is :decoded(reading) {
     (reading.period is :current)
@@ -56,12 +62,16 @@ pub fn decode(record: Record, known: UnitTable) -> Outcome {
         and not chain.modifiers.any(byte => byte % 128 == 0x7e))
   }
 
-  // An integer or a BCD number is scaled by its unit code and by every modifier.
-  claim if result is :decoded(reading)
-      and reading.value is :number(amount)
-      and define(record, known) is some(base)
-      and record.encoding is not :real {
-    amount.exponent == base.exponent + chain.modifiers.sum(byte => vif.power_of_ten(byte % 128))
+  claim if result is :decoded(reading) {
+    (reading.period is :future) == chain.modifiers.any(byte => byte % 128 == 0x7e)
+  }
+
+  // A reading has its own code's quantity and unit, and its own data, scaled by that code and by
+  // every modifier.
+  claim if result is :decoded(reading) {
+    define(record, known) is some(base)
+      and vif.is_named(reading.quantity, reading.unit, base, chain.modifiers)
+      and is_value_of(reading.value, record, base.kind, vif.total_exponent(base, chain.modifiers))
   }
 
   reading = read(record, known) catch e {
@@ -89,8 +99,14 @@ fn read(record: Record, known: UnitTable) -> Reading {
 
 // What the record's unit code means, before any modifiers.
 pub fn define(record: Record, known: UnitTable) -> Definition? {
-  claim if units.standard(vif.chain(record.vif, record.vifes).code) is some(built_in) {
+  spec sent = vif.chain(record.vif, record.vifes).code
+
+  claim if units.standard(sent) is some(built_in) {
     result == built_in
+  } else if sent == vif.plain_text_code {
+    result == Definition { quantity: "named by the meter", unit: read_text(record.unit_text[1..]) }
+  } else {
+    result == known.added.get(sent)
   }
 
   code = vif.chain(record.vif, record.vifes).code
@@ -101,9 +117,8 @@ pub fn define(record: Record, known: UnitTable) -> Definition? {
 fn read_value(record: Record, meaning: vif.Meaning) -> Value fails BadData {
   proved require -90 <= meaning.exponent <= 60
 
-  claim if succeeds and result is :number(amount) and record.encoding is not :real {
-    amount.exponent == meaning.exponent
-  }
+  claim succeeds == has_value(record, meaning.kind, meaning.exponent)
+  claim if succeeds { is_value_of(result, record, meaning.kind, meaning.exponent) }
 
   data = record.data
   if data.is_empty() { fail :no_data }
@@ -127,7 +142,8 @@ fn read_value(record: Record, meaning: vif.Meaning) -> Value fails BadData {
 
 // The record's number, before it's scaled.
 fn read_number(record: Record) -> Number fails BadData {
-  claim if succeeds and record.encoding is not :real { result.exponent == 0 }
+  claim succeeds == has_number(record, :amount)
+  claim if succeeds { is_number_of(result, record, :amount, 0) }
 
   data = record.data
   match record.encoding {
@@ -153,4 +169,55 @@ pub fn read_text(bytes: [u8]) -> Text {
   }
 
   text
+}
+
+// Whether the record's data is a value of this kind.
+spec fn has_value(record: Record, kind: Kind, exponent: Int) -> Bool {
+  data = record.data
+  is_fixed_integer = record.encoding is :integer and record.data_length.is_empty()
+  data.size > 0 and match kind {
+    :amount | :count | :identifier if record.encoding is :text => exponent == 0
+    :amount | :count => has_number(record, kind)
+    :identifier => record.encoding is :integer
+      or (record.encoding is :bcd | :positive_bcd and number.is_bcd(data))
+    :flags => record.encoding is :integer
+    :date => is_fixed_integer and data.size == 2 and dates.date(data) is not none
+    :date_time => is_fixed_integer and data.size is 4 | 6 and dates.date_time(data) is not none
+  }
+}
+
+// Whether it's that value, times 10^exponent.
+spec fn is_value_of(value: Value, record: Record, kind: Kind, exponent: Int) -> Bool {
+  data = record.data
+  match (kind, record.encoding) {
+    (:date, _) => value is :date(date) and data.size == 2 and dates.date(data) == date
+    (:date_time, _) =>
+      value is :date_time(moment) and data.size is 4 | 6 and dates.date_time(data) == moment
+    (:flags, _) => value is :text(text) and text == "0x" + hex.highest_first(data)
+    (_, :text) => value is :text(text) and text == read_text(data)
+    (:identifier, :bcd | :positive_bcd) => value is :text(text) and text == hex.highest_first(data)
+    else => value is :number(amount) and is_number_of(amount, record, kind, exponent)
+  }
+}
+
+spec fn has_number(record: Record, kind: Kind) -> Bool {
+  if record.encoding is :real { return number.is_finite(record.data.load_le32(0)) }
+  whole_number(record, kind) is not none
+}
+
+spec fn is_number_of(amount: Number, record: Record, kind: Kind, exponent: Int) -> Bool {
+  if record.encoding is :real { return amount.is_real(record.data.load_le32(0), exponent) }
+  whole_number(record, kind) is some(n) and amount.is_exactly(n, exponent)
+}
+
+// Among binary integers, only an amount has a sign.
+spec fn whole_number(record: Record, kind: Kind) -> Int? {
+  data = record.data
+  match record.encoding {
+    :integer => if kind is :amount { number.twos_complement(data) } else { little_endian(data) }
+    :bcd => number.signed_bcd_value(data)
+    :positive_bcd if number.is_bcd(data) => number.bcd_value(data)
+    :negative_bcd if number.is_bcd(data) => -number.bcd_value(data)
+    else => none
+  }
 }

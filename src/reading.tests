@@ -18,6 +18,7 @@ test "numbers are scaled, in each encoding" {
   expect describe("0B 04 37 18 02") == "current energy: 218370 Wh"
   expect describe("0A 62 15 F0") == "current temperature difference: -1.5 K"
   expect describe("05 5A 00 00 AC 41") == "current flow temperature: 2.15 degC"
+  expect describe("05 06 00 00 AC 41") == "current energy: 21500 Wh"
   expect describe("0D 13 C2 34 12") == "current volume: 1.234 m3"
   expect describe("0D 13 D2 34 12") == "current volume: -1.234 m3"
   expect describe("0D 93 70 E1 07") == "current volume: 0.000000007 m3"

@@ -14,7 +14,7 @@ pub fn chain(vif: u8, vifes: [u8]) -> Chain {
 
   // The byte after FB, FD or EF is a unit code, and must never be taken for a scale.
   claim if vif is 0xfb | 0xfd | 0xef {
-    result.code.page is not :primary
+    (vif, result.code.page) is (0xfb, :fb) | (0xfd, :fd) | (0xef, :ef)
       and result.code.number == vifes[0] % 128
       and result.modifiers == vifes[1..]
   } else {
@@ -89,17 +89,20 @@ pub data Meaning { quantity: Text, unit: Text, exponent: Int, kind: units.Kind, 
 pub fn modify(base: Definition, modifiers: [u8]) -> Meaning fails Unknown {
   require modifiers.size <= max_extensions
 
-  claim if succeeds { modifiers.all(byte => is_known(byte % 128)) }
-  claim if base.kind is :amount and modifiers.all(byte => is_known(byte % 128)) { succeeds }
+  claim succeeds == modifiers.all(byte => applies_to(base.kind, byte % 128))
+  claim if succeeds { is_named(result.quantity, result.unit, base, modifiers) }
   claim if succeeds {
-    result.exponent == base.exponent + modifiers.sum(byte => power_of_ten(byte % 128))
+    result.exponent == total_exponent(base, modifiers)
       and -90 <= result.exponent <= 60
       and result.kind == base.kind
       and result.is_future == modifiers.any(byte => byte % 128 == 0x7e)
   }
 
   var quantity = base.quantity, unit = base.unit, exponent = Int(base.exponent), is_future = false
-  for byte in modifiers {
+  for at, byte in modifiers {
+    invariant quantity == base.quantity + modifiers[..at].flat_map(done => qualifier(done % 128))
+    invariant unit == divided(base.unit, modifiers[..at])
+
     code = byte & 0x7f
     change = modifier(code) else fail :modifier_code(code)
     if change is :scale(_) | :per(_) and base.kind is not :amount | :count {
@@ -120,6 +123,52 @@ pub fn modify(base: Definition, modifiers: [u8]) -> Meaning fails Unknown {
 
 pub spec fn is_known(code: u8) -> Bool {
   code is 0x00 | 0x20..=0x26 | 0x28..=0x32 | 0x3a..=0x3c | 0x40 | 0x48 | 0x70..=0x77 | 0x7d | 0x7e
+}
+
+// Only a number can be scaled, or divided by another unit.
+pub spec fn applies_to(kind: units.Kind, code: u8) -> Bool {
+  is_arithmetic = divisor(code) is not none or code is 0x70..=0x77 | 0x7d
+  is_known(code) and (kind is :amount | :count or not is_arithmetic)
+}
+
+// Whether these are the code's own quantity and unit, with each qualifier and divisor in order.
+pub spec fn is_named(quantity: [u8], unit: [u8], base: Definition, modifiers: [u8]) -> Bool {
+  quantity == base.quantity + modifiers.flat_map(byte => qualifier(byte % 128))
+    and unit == divided(base.unit, modifiers)
+}
+
+spec fn divided(unit: [u8], modifiers: [u8]) -> [u8] {
+  last = modifiers.last() else return unit
+  before = divided(unit, modifiers[..modifiers.size - 1])
+  name = divisor(last % 128) else return before
+  (if before.is_empty() { "1".bytes } else { before }) + "/" + name
+}
+
+spec fn divisor(code: u8) -> Str? {
+  if code is 0x20..=0x26 {
+    return ["s", "min", "h", "d", "week", "month", "year"][code - 0x20]
+  }
+
+  if code is 0x2c..=0x32 { ["l", "m3", "kg", "K", "kWh", "GJ", "kW"][code - 0x2c] } else { none }
+}
+
+spec fn qualifier(code: u8) -> [u8] {
+  match code {
+    0x28 => " (per pulse on input 0)"
+    0x29 => " (per pulse on input 1)"
+    0x2a => " (per pulse on output 0)"
+    0x2b => " (per pulse on output 1)"
+    0x3a => " (uncorrected)"
+    0x3b => " (positive contributions only)"
+    0x3c => " (negative contributions only)"
+    0x40 => " (lower limit)"
+    0x48 => " (upper limit)"
+    else => ""
+  }
+}
+
+pub spec fn total_exponent(base: Definition, modifiers: [u8]) -> Int {
+  base.exponent + modifiers.sum(byte => power_of_ten(byte % 128))
 }
 
 // 111 0nnn multiplies by 10^(nnn - 6), and 111 1101 by 1,000.
