@@ -17,6 +17,8 @@ pub DateTime is Shown {
 pub fn date(bytes: [u8]) -> Date? {
   require bytes.size == 2
 
+  claim result == sent_date(bytes[0], bytes[1], century: 0)
+
   date_in_century(bytes, 0)
 }
 
@@ -24,6 +26,28 @@ pub fn date(bytes: [u8]) -> Date? {
 // week of the year after them.
 pub fn date_time(bytes: [u8]) -> DateTime? {
   require bytes.size is 4 | 6
+
+  spec at = if bytes.size == 6 { 1 } else { 0 }
+  spec centuries = if bytes.size == 6 { 0 } else { Int(bytes[1]) / 32 % 4 }
+  spec sent_day = sent_date(bytes[at + 2], bytes[at + 3], centuries)
+
+  claim (result is not none)
+    == (sent_day is not none
+      and bytes[at] < 128
+      and bytes[at] % 64 < 60
+      and bytes[at + 1] % 32 < 24
+      and (bytes.size == 4 or bytes[0] % 64 < 60))
+
+  claim if result is some(moment) {
+    moment.date == sent_day
+      and moment.hour == bytes[at + 1] % 32
+      and moment.minute == bytes[at] % 64
+      and if bytes.size == 4 {
+        moment.second is none and moment.is_summer_time == (bytes[1] >= 128)
+      } else {
+        moment.second == Int(bytes[0] % 64) and moment.is_summer_time == (bytes[0] % 128 >= 64)
+      }
+  }
 
   if bytes.size == 4 {
     date = try date_in_century(bytes[2..], Int((bytes[1] >> 5) & 3))
@@ -53,4 +77,15 @@ fn date_in_century(bytes: [u8], century: Int) -> Date? {
   if year > 99 { return none }
   first_year = if century == 0 and year <= 80 { 2000 } else { 1900 + 100 * century }
   Date.of(first_year + year, Int(bytes[1] & 0x0f), Int(bytes[0] & 0x1f))
+}
+
+spec fn sent_date(low: u8, high: u8, century: Int) -> Date? {
+  fields = Int(high) * 256 + Int(low)
+  (day, month, year) = (fields % 32, fields / 256 % 16, fields / 32 % 8 + fields / 4096 * 8)
+  if year > 99 or century is not 0..=3 { return none }
+  Date.of(
+    if century == 0 { 1981 + (year + 19) % 100 } else { 1900 + 100 * century + year },
+    month,
+    day,
+  )
 }
