@@ -57,16 +57,43 @@ pub data Malformed { offset: Size, flaw: Flaw }
 
 pub fn split(bytes: [u8]) -> List<Item> fails Malformed {
   // Each byte is in exactly one item, in order.
-  claim if succeeds { joined(result) == bytes }
-  claim if succeeds {
-    every item in result { is_well_cut(item) }
+  claim if succeeds { is_split_of(result, bytes) }
+
+  // If there's a way to cut the bytes into whole records, it's the only one, and it's found.
+  claim every sent: List<Item> {
+    if is_split_of(sent, bytes) { succeeds and result == sent }
   }
 
   var items = List<Item>(), offset = 0
   while offset < bytes.size {
+    invariant offset <= bytes.size and joined(items) == bytes[..offset]
+    invariant every n, item in items {
+      is_well_cut(item)
+        and (item.content is not :manufacturer_data(_)
+          or (n == items.size - 1 and offset == bytes.size))
+    }
+
+    invariant every sent: List<Item> {
+      if is_split_of(sent, bytes) { items.is_prefix_of(sent) }
+    }
+
+    prove every sent: List<Item> {
+      if is_split_of(sent, bytes) {
+        items.size < sent.size and is_first_of(sent[items.size], bytes[offset..])
+      }
+    } by {
+      next_item(sent, bytes, items)
+    }
+
     item = first_item(bytes[offset..]) catch flaw { fail Malformed { offset, flaw } }
     offset += item.raw.size
     items.push(item)
+  }
+
+  prove every sent: List<Item> {
+    if is_split_of(sent, bytes) { items == sent }
+  } by {
+    next_item(sent, bytes, items)
   }
 
   items
@@ -75,8 +102,10 @@ pub fn split(bytes: [u8]) -> List<Item> fails Malformed {
 fn first_item(bytes: [u8]) -> Item fails Flaw {
   require not bytes.is_empty()
 
-  claim if succeeds { result.raw.size > 0 and bytes.starts_with(result.raw) }
-  claim if succeeds { is_well_cut(result) }
+  claim if succeeds { result.raw.size > 0 and is_first_of(result, bytes) }
+  claim every sent: Item {
+    if is_first_of(sent, bytes) { succeeds and result == sent }
+  }
 
   dif = bytes[0]
   if dif == idle_filler { return Item { raw: bytes[..1], content: :filler } }
@@ -118,6 +147,9 @@ fn first_item(bytes: [u8]) -> Item fails Flaw {
 fn chain_end(bytes: [u8], start: Size) -> Size fails Flaw {
   claim if succeeds { start < result <= bytes.size and result <= start + 11 }
   claim if succeeds { is_chain(bytes[start], bytes[start + 1..result]) }
+  claim every end in start + 1..=min(start + 11, bytes.size) {
+    if is_chain(bytes[start], bytes[start + 1..end]) { succeeds and result == end }
+  }
 
   for at in start..start + 1 + max_extensions {
     byte = bytes.get(at) else fail :cut_short
@@ -163,7 +195,21 @@ table variable_layout(code: u8) -> (Encoding, Size)? {
   else        => none
 }
 
-pub spec fn joined(items: [Item]) -> [u8] {
+// Whether the items are whole, and are just these bytes. Manufacturer-specific data can only be
+// last.
+pub spec fn is_split_of(items: [Item], bytes: [u8]) -> Bool {
+  joined(items) == bytes and every n, item in items {
+    is_well_cut(item) and (item.content is not :manufacturer_data(_) or n == items.size - 1)
+  }
+}
+
+spec fn is_first_of(item: Item, bytes: [u8]) -> Bool {
+  is_well_cut(item)
+    and bytes.starts_with(item.raw)
+    and (item.content is not :manufacturer_data(_) or item.raw == bytes)
+}
+
+spec fn joined(items: [Item]) -> [u8] {
   last = items.last() else return []
   joined(items[..items.size - 1]) + last.raw
 }
@@ -174,13 +220,15 @@ spec fn is_chain(first: u8, extensions: [u8]) -> Bool {
     and every n in 0..extensions.size { (extensions[n] >= 0x80) == (n < extensions.size - 1) }
 }
 
-// A record's parts are its bytes, in order, and each of its chains is whole.
+// A record's parts are its bytes, in order, and each of them is whole.
 spec fn is_well_cut(item: Item) -> Bool {
   match item.content {
     :filler => item.raw == [0x2f]
     :manufacturer_data(more_follows) => item.raw.first() == if more_follows { 0x1f } else { 0x0f }
     :record(record) => is_chain(record.dif, record.difes)
       and is_chain(record.vif, record.vifes)
+      and has_whole_unit(record)
+      and has_whole_data(record)
       and item.raw
         == [record.dif]
           + record.difes
@@ -190,4 +238,56 @@ spec fn is_well_cut(item: Item) -> Bool {
           + record.data_length
           + record.data
   }
+}
+
+// A plain-text unit is as long as its first byte says. After VIFEs, it has no control characters.
+spec fn has_whole_unit(record: Record) -> Bool {
+  size = record.unit_text.first() else return true
+  text = record.unit_text[1..]
+  text.size == size and (record.vifes.is_empty() or every byte in text { byte >= 0x20 })
+}
+
+// The data has the encoding and the size that the DIF gives, or else that its length byte gives.
+spec fn has_whole_data(record: Record) -> Bool {
+  (code, size) = (Int(record.dif % 16), record.data.size)
+  if code == 13 {
+    [length] = record.data_length else return false
+    return match record.encoding {
+      :text => size < 0xc0 and length == size
+      :positive_bcd => size < 16 and length == 0xc0 + size
+      :negative_bcd => size < 16 and length == 0xd0 + size
+      :integer if size < 16 => length == 0xe0 + size
+      :integer => length is 0xf0..=0xf6 and size == [16, 20, 24, 28, 32, 48, 64][length - 0xf0]
+      :no_data | :real | :bcd => false
+    }
+  }
+
+  record.data_length.is_empty() and match record.encoding {
+    :no_data => code is 0 | 8 and size == 0
+    :integer => (code, size) is (1, 1) | (2, 2) | (3, 3) | (4, 4) | (6, 6) | (7, 8)
+    :real => code == 5 and size == 4
+    :bcd => (code, size) is (9, 1) | (10, 2) | (11, 3) | (12, 4) | (14, 6)
+    :positive_bcd | :negative_bcd | :text => false
+  }
+}
+
+// After the first few items of a split, the bytes that are left begin with its next item.
+proof fn next_item(items: [Item], bytes: [u8], done: [Item]) {
+  spec offset = joined(done).size
+
+  claim if is_split_of(items, bytes) and done.is_prefix_of(items) and done != items {
+    offset < bytes.size and is_first_of(items[done.size], bytes[offset..])
+  }
+
+  if done.is_prefix_of(items) and done != items {
+    joined_prefix(items, done.size + 1)
+    prove items[..done.size + 1] == done + [items[done.size]]
+    prove joined(items[..done.size + 1]) == joined(done) + items[done.size].raw
+  }
+}
+
+proof fn joined_prefix(items: [Item], count: Int) {
+  require 0 <= count <= items.size
+
+  claim joined(items[..count]).is_prefix_of(joined(items))
 }

@@ -21,7 +21,7 @@ pub fn decode(bytes: [u8], known: UnitTable) -> Telegram fails Refusal {
 
   // There's an entry for every record, so one that can't be measured refuses them all.
   claim if succeeds {
-    records.joined(result.entries.map(entry => entry.item)) == bytes[19..bytes.size - 2]
+    records.is_split_of(result.entries.map(entry => entry.item), bytes[19..bytes.size - 2])
   }
 
   // Each reading comes from the record that it stands beside.
