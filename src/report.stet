@@ -1,6 +1,7 @@
 // What to print for one line of a capture.
 import ./explain
 import ./exports
+import ./frame
 import ./hex
 import ./listing
 import ./telegram
@@ -18,6 +19,29 @@ pub data Report { output: Text = "", problem: Text? = none, is_telegram: Bool = 
 
 // The source names the line, as in "capture.hex:3".
 pub fn for_line(source: Str, line: [u8], format: Format, known: UnitTable) -> Report {
+  claim if hex.parse(line) fails _ { result.output.is_empty() and result.problem is not none }
+
+  // A telegram that's refused prints no readings, in any format.
+  claim if hex.parse(line) returns sent and telegram.decode(sent, known) fails _ {
+    if format is :explain { explain.render never called } else { result.output.is_empty() }
+  }
+
+  // A damaged long frame is always reported.
+  claim if hex.parse(line) returns sent and sent.first() == 0x68 and not frame.is_intact(sent) {
+    result.problem is not none
+  }
+
+  claim if hex.parse(line) returns sent and telegram.decode(sent, known) returns whole {
+    result.problem is none
+      and result.is_telegram
+      and result.output == match format {
+        :table => listing.render(source, whole)
+        :csv => exports.as_csv(source, whole)
+        :json => exports.as_json(source, whole)
+        :explain => explain.render(source, whole, known)
+      }
+  }
+
   bytes = hex.parse(line) catch problem { return Report { problem: "{problem}" } }
   if bytes.is_empty() { return Report { is_telegram: false } }
   if telegram.other_traffic(bytes) is some(traffic) {

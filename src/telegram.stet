@@ -17,7 +17,19 @@ pub data Telegram { bytes: [u8], address: u8, header: Header, entries: List<Entr
 pub data Refusal { offset: Size, reason: Text }
 
 pub fn decode(bytes: [u8], known: UnitTable) -> Telegram fails Refusal {
-  claim if succeeds { frame.is_intact(bytes) }
+  claim if succeeds { is_plain_answer(bytes) }
+
+  // An answer whose records are all whole is never refused, whatever their codes and values.
+  claim every sent: List<Item> {
+    if is_plain_answer(bytes) and records.is_split_of(sent, bytes[19..bytes.size - 2]) { succeeds }
+  }
+
+  // The readings stand under the meter that sent them.
+  claim if succeeds {
+    result.bytes == bytes
+      and result.address == bytes[5]
+      and result.header == header.parse(bytes[7..19])
+  }
 
   // There's an entry for every record, so one that can't be measured refuses them all.
   claim if succeeds {
@@ -67,6 +79,16 @@ pub fn decode(bytes: [u8], known: UnitTable) -> Telegram fails Refusal {
   Telegram { bytes, address: link.address, header: meter, entries }
 }
 
+// An intact frame from a meter, with variable data, a whole header and no security mode from 1
+// to 15.
+pub spec fn is_plain_answer(bytes: [u8]) -> Bool {
+  frame.is_intact(bytes)
+    and bytes.size >= 21
+    and bytes[4] is 0x08 | 0x18 | 0x28 | 0x38
+    and bytes[6] == 0x72
+    and bytes[18] % 32 is not 1..=15
+}
+
 // RSP_UD, with or without its two flow control bits.
 fn is_answer(control: u8) -> Bool { control & 0xcf == 0x08 }
 
@@ -90,6 +112,11 @@ fn outcome_of(item: Item, known: UnitTable) -> Outcome {
 // Says what the bytes are, if they're an intact frame of the kind that a capture of the bus has
 // between the meters' answers.
 pub fn other_traffic(bytes: [u8]) -> Text? {
+  // No damaged long frame is skipped in silence, and nor is a meter's answer.
+  claim if result is not none and bytes[0] == 0x68 {
+    frame.is_intact(bytes) and not is_plain_answer(bytes)
+  }
+
   if bytes == [0xe5] { return "an acknowledgement" }
   if bytes is [0x10, control, address, checksum, 0x16] and control +% address == checksum {
     return "a request from the master"
