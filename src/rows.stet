@@ -1,6 +1,9 @@
 // A telegram's records as rows, which the table and the exports all show.
 import ./dif
 import ./hex
+import ./number { spells }
+import ./reading { Outcome }
+import ./records { Content }
 import ./telegram { Entry, Telegram }
 
 pub type Status = decoded | undecoded
@@ -23,6 +26,12 @@ pub data Row {
 
 // Records are numbered from 1. Idle fillers are left out.
 pub fn of(telegram: Telegram) -> List<Row> {
+  spec listed = telegram.entries.filter(entry => entry.item.content is not :filler)
+
+  // Every record gets a row of its own, in order.
+  claim result.size == listed.size
+  claim every n, row in result { row.record == n + 1 and shows(row, listed[n]) }
+
   var rows = List<Row>()
   for entry in telegram.entries {
     if entry.item.content is not :filler { rows.push(row_for(rows.size + 1, entry)) }
@@ -32,22 +41,7 @@ pub fn of(telegram: Telegram) -> List<Row> {
 }
 
 fn row_for(number: Int, entry: Entry) -> Row {
-  claim result.raw == hex.spaced(entry.item.raw)
-  claim if entry.outcome is :decoded(reading) {
-    result.status is :decoded and result.period == reading.period.name
-  } else {
-    result.status is :undecoded
-      and result.period is none
-      and result.quantity is none
-      and result.value is none
-      and result.unit is none
-  }
-
-  claim if entry.item.content is :record(record) {
-    result.storage == dif.register(record.dif, record.difes).storage
-      and result.tariff == dif.register(record.dif, record.difes).tariff
-      and result.subunit == dif.register(record.dif, record.difes).subunit
-  }
+  claim result.record == number and shows(result, entry)
 
   var row = Row { record: number, status: :undecoded, raw: hex.spaced(entry.item.raw) }
   if entry.item.content is :record(record) {
@@ -71,6 +65,42 @@ fn row_for(number: Int, entry: Entry) -> Row {
   }
 
   row
+}
+
+spec fn shows(row: Row, entry: Entry) -> Bool {
+  row.raw == hex.spaced(entry.item.raw)
+    and shows_register(row, entry.item.content)
+    and shows_outcome(row, entry.outcome)
+}
+
+spec fn shows_register(row: Row, content: Content) -> Bool {
+  :record(record) = content
+    else return (row.storage, row.tariff, row.subunit, row.function) is (none, none, none, none)
+
+  register = dif.register(record.dif, record.difes)
+  row.storage == register.storage
+    and row.tariff == register.tariff
+    and row.subunit == register.subunit
+    and row.function == ["instantaneous", "maximum", "minimum", "during error"][record.dif / 16 % 4]
+}
+
+spec fn shows_outcome(row: Row, outcome: Outcome) -> Bool {
+  match outcome {
+    :undecoded(reason) => row.status is :undecoded
+      and row.note == reason
+      and (row.period, row.quantity, row.value, row.unit) is (none, none, none, none)
+    :decoded(reading) => row.status is :decoded
+      and row.period == reading.period.name
+      and row.quantity == reading.quantity
+      and (row.unit else "") == reading.unit
+      and row.value is some(text)
+      and match reading.value {
+        :number(amount) => spells(text, amount)
+        :text(sent) => text == sent
+        :date(date) => text == date.text()
+        :date_time(moment) => text == moment.text()
+      }
+  }
 }
 
 // A field as the cell of a table, which is empty for none.
