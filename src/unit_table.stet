@@ -6,6 +6,12 @@ import ./units { Code, Definition, Exponent }
 import ./vif
 
 pub type UnitTable { pub readonly added: Map<Code, Definition> }
+  // No table lists a built-in code, an escape or the manufacturer's code.
+  claim every code, _ in @added {
+    units.standard(code) is none
+      and (code.page is not :primary or code.number < 0x7b)
+      and code != Code { page: :fd, number: 0x7d }
+  }
 
 pub fn UnitTable.standard() -> UnitTable { UnitTable { added: Map() } }
 
