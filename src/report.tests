@@ -1,97 +1,103 @@
-// Writes telegrams from the readings that they should hold, with plain arithmetic and none of the
-// decoder's code, and compares what's exported.
+// Compares the outputs with the rows that the model expects.
 import csv
+import ./model { Data, Expected, Planned }
 import ./samples { answer }
-
-type Below16 = Int where 0 <= it < 16
-type Below8 = Int where 0 <= it < 8
-type Below4 = Int where 0 <= it < 4
-
-data Extension { storage: Below16, tariff: Below4, subunit: Bool }
-type Extensions = List<Extension> where it.size <= 10
-type Corrections = List<Below8> where it.size <= 9
-type TwelveDigits = Int where 0 <= it <= 999_999_999_999
-type Amount = binary(Int) | decimal(TwelveDigits)
-
-// A volume, unless the last VIFE is a reserved one.
-data Planned {
-  is_odd_storage: Bool,
-  extensions: Extensions,
-  scale: Below8,
-  corrections: Corrections,
-  is_reserved: Bool,
-  amount: Amount,
-}
+import ./unit_table
 
 // Six of the longest records fit in a frame.
 type Plan = List<Planned> where it.size <= 6
 
-fn chained(bytes: [Int]) -> List<u8> {
-  List.filled_by(bytes.size, n => u8(if n + 1 < bytes.size { bytes[n] + 128 } else { bytes[n] }))
-}
-
-fn one_if(condition: Bool) -> Int {
-  if condition { 1 } else { 0 }
-}
-
-fn Planned.bytes(self) -> List<u8> {
-  (encoding, data) = match @amount {
-    :binary(n) => (0x07, copy u64.wrap(n).le_bytes()[..])
-    :decimal(n) => (0x0e, hex.parse(n.zero_pad(12)).reversed())
-  }
-
-  difes = @extensions.map(each => one_if(each.subunit) * 64 + each.tariff * 16 + each.storage)
-  var vifes = @corrections.map(correction => 0x70 + correction)
-  if @is_reserved { vifes.push(0x3f) }
-  chained([one_if(@is_odd_storage) * 64 + encoding] + difes)
-    + chained([0x10 + @scale] + vifes)
-    + data
-}
-
-// Multiplies or divides by ten one step at a time, as on paper.
-fn scaled_by_hand(n: Int, exponent: Int) -> Text {
-  var whole = Text("{n}".trim_prefix("-")), fraction = ""
-  for _ in 0..exponent {
-    if n != 0 { whole.add("0") }
-  }
-
-  for _ in exponent..0 { fraction = "{whole.pop() else '0'}{fraction}" }
-
-  sign = if n < 0 { "-" } else { "" }
-  point = if fraction.is_empty() { "" } else { "." }
-  "{sign}{whole.pad_start(1, '0')}{point}{fraction}"
-}
-
-// The columns from the status onward.
-fn Planned.expected_row(self) -> Text {
-  var storage = 0, tariff = 0, subunit = 0
-  for extension in reverse @extensions {
-    storage = storage * 16 + extension.storage
-    tariff = tariff * 4 + extension.tariff
-    subunit = subunit * 2 + one_if(extension.subunit)
-  }
-
-  storage = storage * 2 + one_if(@is_odd_storage)
-  register = "{storage},{tariff},{subunit},instantaneous"
-  raw = hex.spaced(@bytes())
-  if @is_reserved { return "undecoded,,{register},,,,unknown extension 3F,{raw}" }
-
-  period = if storage == 0 { "current" } else { "saved" }
-  exponent = @scale - 6 + @corrections.sum(correction => correction - 6)
-  n = match @amount {
-    :binary(n) => n
-    :decimal(n) => Int(n)
-  }
-
-  "decoded,{period},{register},volume,{scaled_by_hand(n, exponent)},m3,,{raw}"
-}
-
-test "the export has the readings that the telegram was made from" (plan: Plan) {
+fn output_for(plan: [Planned], format: Format) -> Text {
   line = answer(hex.spaced(plan.flat_map(planned => planned.bytes())))
-  report = for_line("capture:1", line, :csv, UnitTable.standard())
+  report = for_line("capture:1", line, format, unit_table.parse(model.user_table))
   expect report.problem is none
-  expect csv.rows(report.output, ',').map(row => row[6..].join(","))
-    == plan.map(planned => planned.expected_row())
+  report.output
+}
+
+fn cell<T: Shown>(field: T?) -> Text {
+  if field is some(value) { "{value}" } else { "" }
+}
+
+fn expect_csv(plan: [Planned], expected: [Expected]) {
+  found = csv.rows(output_for(plan, :csv), ',')
+  expect found.size == expected.size
+  for n, row in expected {
+    // Only a meter's own text may get a ' to keep it from running as a formula.
+    has_text = plan[n].data is :text(_) or row.quantity?.starts_with("named by the meter") == true
+    cells = found[n].map(text => if has_text { csv.unescape_formula(text) } else { text })
+    expect cells[..5].join(",") == "capture:1,06855817,KAM,heat (outlet),ok"
+    expect cells[5..] == [
+      "{row.record}",
+      row.status,
+      cell(row.period),
+      cell(row.storage),
+      cell(row.tariff),
+      cell(row.subunit),
+      cell(row.function),
+      cell(row.quantity),
+      cell(row.value),
+      cell(row.unit),
+      cell(row.note),
+      row.raw,
+    ]
+  }
+}
+
+fn expect_outputs(plan: [Planned]) {
+  var expected = List<Expected>()
+  for n, planned in plan { expected.push(planned.expected(n + 1)) }
+  expect_csv(plan, expected)
+}
+
+test "the outputs have the readings that the telegram was made from" (plan: Plan) {
+  expect_outputs(plan)
+}
+
+type Correction = u8 where 0x70 <= it <= 0x77
+type Corrections = List<Correction> where it.size <= 10
+
+// Most long chains above have an unknown byte, so these have only scales.
+test "a volume is scaled by any chain of corrections" (plan: Plan, corrections: Corrections) {
+  modifiers = corrections.map(code => model.Modifier.any(code))
+  expect_outputs(plan.map(planned => Planned { ..planned, code: :any(:primary, 0x13), modifiers }))
+}
+
+// A value in each encoding, among them a valid date of each size.
+const each_encoding: List<Data> = [
+  :binary(-2, :three),
+  :binary(0x3c5f, :two),
+  :binary(0x3741_b73b, :four),
+  :binary(0x1b37_4177_3b7b, :six),
+  :binary(0x3c5f, :variable_two),
+  :decimal(1230, :eight, :digit),
+  :decimal(1230, :eight, :f),
+  :decimal(1230, :positive_ten, :digit),
+  :decimal(1230, :negative_six, :digit),
+  :real(0xc1aa_6666),
+  :text(['4', '2']),
+  :absent,
+]
+
+test "every unit code is shown rightly, in each encoding" {
+  page = each(model.Page.all)
+  for number in u8(0)..0x80 {
+    expect_outputs(each_encoding.map(data => Planned { code: :any(page, number), data }))
+  }
+}
+
+test "every extension is shown rightly, on each kind of value and in each encoding" {
+  unit_code = each(u8(0x06), 0x6c, 0x6d, 0x6e, 0x78, 0x7a)
+  for number in u8(0)..0x80 {
+    expect_outputs(each_encoding.map(data => {
+      Planned { code: :any(:primary, unit_code), modifiers: [:any(number)], data }
+    }))
+  }
+}
+
+test "a meter's text may have any byte" {
+  for byte in u8(0)..=255 {
+    expect_outputs([Planned { code: :any(:fd, 0x11), data: :text([byte, 'a', byte]) }])
+  }
 }
 
 test "a last record that's cut short gives no readings, even with a right checksum" (
