@@ -1,5 +1,7 @@
 // Compares the outputs with the rows that the model expects.
 import csv
+import json { Json }
+import unicode
 import ./model { Data, Expected, Planned }
 import ./samples { answer }
 import ./unit_table
@@ -7,24 +9,71 @@ import ./unit_table
 // Six of the longest records fit in a frame.
 type Plan = List<Planned> where it.size <= 6
 
-fn output_for(plan: [Planned], format: Format) -> Text {
-  line = answer(hex.spaced(plan.flat_map(planned => planned.bytes())))
-  report = for_line("capture:1", line, format, unit_table.parse(model.user_table))
-  expect report.problem is none
-  report.output
-}
-
 fn cell<T: Shown>(field: T?) -> Text {
   if field is some(value) { "{value}" } else { "" }
 }
 
-fn expect_csv(plan: [Planned], expected: [Expected]) {
-  found = csv.rows(output_for(plan, :csv), ',')
+fn expected_rows(plan: [Planned]) -> List<Expected> {
+  var expected = List<Expected>()
+  for n, planned in plan { expected.push(planned.expected(n + 1)) }
+  expected
+}
+
+fn expect_outputs(plan: [Planned]) {
+  expect_shown(plan.flat_map(planned => planned.bytes()), expected_rows(plan))
+}
+
+fn expect_shown(records: [u8], expected: [Expected]) {
+  line = answer(hex.spaced(records))
+  known = unit_table.parse(model.user_table)
+  for format in Format.all {
+    report = for_line("capture:1", line, format, known)
+    expect report.problem is none
+    match format {
+      :table => expect_table(report.output, expected)
+      :csv => expect_csv(report.output, expected)
+      :json => expect_json(report.output, expected)
+      :explain => expect_explanation(report.output, expected)
+    }
+  }
+}
+
+fn expect_table(output: Str, expected: [Expected]) {
+  var lines: List<List<Text>> = [
+    "# period storage tariff subunit function quantity value unit note".words()
+      .map(word => Text(word)),
+  ]
+
+  for row in expected {
+    is_decoded = row.status == "decoded"
+    lines.push([
+      "{row.record}",
+      cell(row.period),
+      cell(row.storage),
+      cell(row.tariff),
+      cell(row.subunit),
+      cell(row.function),
+      row.quantity else "UNDECODED",
+      cell(row.value),
+      cell(row.unit),
+      if is_decoded { cell(row.note) } else { "{cell(row.note)}: {row.raw}" },
+    ])
+  }
+
+  table = unicode.format_table(lines, [:right, :left, :right, :right, :right, :left, :left, :right])
+  expect output
+    == "capture:1: meter 06855817, KAM version 8, heat (outlet), status: ok\n"
+      + if expected.is_empty() { "no records\n\n" } else { "{table}\n" }
+}
+
+fn expect_csv(output: Str, expected: [Expected]) {
+  found = csv.rows(output, ',')
   expect found.size == expected.size
   for n, row in expected {
-    // Only a meter's own text may get a ' to keep it from running as a formula.
-    has_text = plan[n].data is :text(_) or row.quantity?.starts_with("named by the meter") == true
-    cells = found[n].map(text => if has_text { csv.unescape_formula(text) } else { text })
+    // A ' keeps a meter's text from running as a formula, but mustn't turn a number into text.
+    var cells = copy found[n]
+    if not is_number(cell(row.value)) { cells[13] = csv.unescape_formula(cells[13]) }
+    cells[14] = csv.unescape_formula(cells[14])
     expect cells[..5].join(",") == "capture:1,06855817,KAM,heat (outlet),ok"
     expect cells[5..] == [
       "{row.record}",
@@ -43,14 +92,74 @@ fn expect_csv(plan: [Planned], expected: [Expected]) {
   }
 }
 
-fn expect_outputs(plan: [Planned]) {
-  var expected = List<Expected>()
-  for n, planned in plan { expected.push(planned.expected(n + 1)) }
-  expect_csv(plan, expected)
+fn is_number(text: Str) -> Bool {
+  text.to_float() is not none and text.bytes.all(byte => byte is '0'..='9' | '.' | '-')
+}
+
+data Exported is Json { meter: Text, records: List<Expected> }
+
+fn expect_json(output: Str, expected: [Expected]) {
+  expect output.lines().size == 1
+  expect json.decode<Exported>(output) == Exported { meter: "06855817", records: expected }
+}
+
+// Compares each record's heading, and what's said of its data.
+fn expect_explanation(output: Str, expected: [Expected]) {
+  sections = output.split_text("\n  record ").list()[1..]
+  expect sections.size == expected.size
+  for n, row in expected {
+    reading = "{cell(row.value)} {cell(row.unit)}"
+    var heading = if row.status == "decoded" {
+      Text("{row.record}: {cell(row.period)} {cell(row.quantity)}, {reading}".trim_end())
+    } else {
+      "{row.record}: UNDECODED, {cell(row.note)}"
+    }
+
+    if row.function is some(function) {
+      heading.add(" ({function}, storage {cell(row.storage)}, tariff {cell(row.tariff)}, ")
+      heading.add("subunit {cell(row.subunit)})")
+    }
+
+    lines = sections[n].lines()
+    expect lines[0] == heading
+    meanings = lines[1..].filter_map(line => line.slice(28, line.size))
+    expect meanings.first_where(meaning => meaning.starts_with("data:"))
+      == if row.status == "decoded" { some("data: {reading}".trim_end()) } else { none }
+
+    // A record with an unknown code has no byte that's given a unit or a scale.
+    if cell(row.note).contains("unknown") or cell(row.note).starts_with("manufacturer") {
+      expect meanings.filter(meaning => meaning.starts_with("VIF")).all(meaning => {
+        meaning.ends_with(", not decoded") or meaning == "VIF: the unit code is in the next byte"
+      })
+    }
+  }
 }
 
 test "the outputs have the readings that the telegram was made from" (plan: Plan) {
   expect_outputs(plan)
+}
+
+type ManufacturerData = List<u8> where it.size <= 20
+
+test "fillers and a manufacturer's data don't disturb the records" (
+  plan: Plan,
+  tail: ManufacturerData,
+  more_follows: Bool,
+) {
+  (dif, remark) = if more_follows {
+    (u8(0x1f), " (more records follow in the next telegram)")
+  } else {
+    (u8(0x0f), "")
+  }
+
+  last = Expected {
+    record: plan.size + 1,
+    note: "manufacturer-specific data{remark}",
+    raw: hex.spaced([dif] + tail),
+  }
+
+  records = plan.flat_map(planned => [u8(0x2f)] + planned.bytes()) + [0x2f, dif] + tail
+  expect_shown(records, expected_rows(plan) + [last])
 }
 
 type Correction = u8 where 0x70 <= it <= 0x77
