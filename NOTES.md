@@ -22,6 +22,8 @@
 - Intact acknowledgements, requests and commands from the master are skipped without complaint.
 - Any other frame that isn't a meter's plain answer with CI 72 is refused, and so is a line with
   anything after the stop byte. Offsets in messages count from 0, and lines and columns from 1.
+- Lines end in LF or CR LF. A line with more text after a lone CR is refused, even if that's in a
+  comment, since it could hide further telegrams.
 - A record whose length can't be known refuses its whole telegram: a reserved DIF or length code, or
   more than ten extensions in a chain.
 - A plain-text unit is expected after the VIFEs. If such a record has VIFEs and its text has control

@@ -3,13 +3,14 @@
 const separators = ascii_set(" \t:-")
 
 // Columns count bytes, starting at 1.
-pub type Problem = not_hex(column: Int) | half_byte(column: Int)
+pub type Problem = not_hex(column: Int) | half_byte(column: Int) | lone_return(column: Int)
 
 Problem is Shown {
   fn text(self) -> Text {
     match self {
       :not_hex(column) => "column {column} isn't a hexadecimal digit"
       :half_byte(column) => "the byte at column {column} has only one digit"
+      :lone_return(column) => "the carriage return at column {column} has no line feed"
     }
   }
 }
@@ -19,6 +20,9 @@ Problem is Shown {
 pub fn parse(line: [u8]) -> List<u8> {
   // No digit is dropped or made up, and anything else but a separator refuses the line.
   claim if succeeds { written_digits(line.cut('#').0) == halves(result) }
+
+  // If lines end in a carriage return alone, a comment would hide all the telegrams after it.
+  if line.trim_end().find('\r') is some(at) { fail Problem.lone_return(at + 1) }
 
   (digits, _) = line.cut('#')
   var bytes = List<u8>(), at = digits.skip(0, separators)

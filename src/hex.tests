@@ -11,6 +11,11 @@ test "a dropped or wrong digit is refused, with its column" {
   expect parse("0x68") fails :not_hex(2)
 }
 
+test "nothing may follow a carriage return, even in a comment" {
+  expect parse(each("68 1F\r68", "68 # \r68", "# 1F \r# 68")) fails :lone_return(6)
+  expect parse("68 # flat 3\r") == [0x68]
+}
+
 test "reading undoes writing" (bytes: List<u8>) {
   expect parse(spaced(bytes)) == bytes
   expect parse(highest_first(bytes)) == bytes.reversed()

@@ -83,6 +83,16 @@ test "a refused line prints no readings, and the lines after it are still read" 
   })
 }
 
+test "a comment can't swallow the telegrams after a lone carriage return" with scenarios {
+  with_tool(() => {
+    expect run_command("", input: "{documented} # flat 3\r{documented} # flat 4\r")
+      == CommandResult {
+        exit_code: 1,
+        stderr: "mbus: stdin:1: no readings: the carriage return at column 120 has no line feed\n",
+      }
+  })
+}
+
 test "an explanation also covers the lines that give no readings" with scenarios {
   with_tool(() => {
     result = run_command("-f explain", input: "E5\n69\n{documented}")
