@@ -65,6 +65,41 @@ test "each byte is explained, but no unit is named in a chain with an unknown by
       """
 }
 
+// What's said beside the bytes of these records.
+fn meanings(records: Str) -> List<Text> {
+  lines = explained(answer(records)).lines().filter(row => row.starts_with("    "))
+  lines[13..lines.size - 2].filter_map(row => row.slice(28, row.size)).map(meaning => Text(meaning))
+}
+
+test "the last of ten DIFEs has the highest bits" {
+  expect meanings("81 {"80 ".repeat(9)}68 06 05")[10]
+    == "DIFE: storage bits 40-37 = 1000; tariff bits 19-18 = 10; subunit bit 9 = 1"
+}
+
+test "a unit code and each kind of extension are put in words" {
+  expect meanings("71 86 80 FD A5 BB 7E 05") == [
+    "DIF: 8-bit integer; during error; storage bit 0 = 1",
+    "VIF: energy, in 10^3 Wh",
+    "VIFE: no error",
+    "VIFE: times 10^3",
+    "VIFE: per month",
+    "VIFE: positive contributions only",
+    "VIFE: a future value",
+    "data: 5000000 Wh/month",
+  ]
+
+  expect meanings("01 6E 05")[1] == "VIF: heat cost allocator units"
+}
+
+test "each encoding is named" {
+  expect meanings("00 06")[0].starts_with("DIF: no data;")
+  expect meanings("05 06 00 00 AC 41")[0].starts_with("DIF: 32-bit real;")
+  expect meanings("06 06 01 00 00 00 00 00")[0].starts_with("DIF: 48-bit integer;")
+  expect meanings("0D 06 C2 34 12")[2] == "length: 4-digit BCD"
+  expect meanings("0D 06 E2 34 12")[2] == "length: 16-bit integer"
+  expect meanings("0D 78 02 32 34")[2] == "length: text of 2 characters"
+}
+
 test "a refusal points at the byte that's wrong or missing" {
   expect explained("68 04 04 68 08 05 70 FF 7D 16") == """
     stdin:1: refused, so it has no readings

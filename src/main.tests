@@ -1,6 +1,8 @@
 // These tests run the real main on a simulated machine.
+import csv
 import server/scenarios { CommandResult, run_command, start_command, write_file }
-import ./samples { answer, documented }
+import ./hex
+import ./samples { answer, documented, framed }
 
 fn with_tool(scene: fn()) {
   scenarios.run(main, autostart: false, files: [("water.hex", documented)], scene)
@@ -80,6 +82,66 @@ test "a refused line prints no readings, and the lines after it are still read" 
       stderr: "mbus: stdin:2: no readings: offset 35: the checksum is 18, but the bytes add up to 19\n"
         + "mbus: stdin:4: no readings: the byte at column 4 has only one digit\n",
     }
+  })
+}
+
+type MeterId = Int where 0 <= it <= 99_999_999
+type Flip = u8 where it > 0
+
+// A position is taken modulo the telegram's size.
+type Harm = intact | cut(u8) | flipped(u8, Flip) | dropped(u8) | extended(u8)
+type Line = answer(MeterId, u16, Harm) | acknowledgement | comment
+type Capture = List<Line> where it.size <= 6
+
+// The meter sends its volume in m3, and last year's, which was 7.
+fn written_answer(id: MeterId, volume: u16, harm: Harm) -> Text {
+  id_bytes = hex.spaced(hex.parse(id.zero_pad(8)).reversed())
+  records = "03 16 {hex.spaced(volume.le_bytes())} 00 41 16 07"
+  var bytes = hex.parse(framed("08 05 72 {id_bytes} 2D 2C 08 04 2A 00 00 00 {records}"))
+  match harm {
+    :intact => {}
+    :cut(at) => bytes.truncate(1 + Int(at) % (bytes.size - 1))
+    :flipped(at, flip) => bytes[Int(at) % bytes.size] ^= flip
+    :dropped(at) => _ = bytes.remove(Int(at) % bytes.size)
+    :extended(byte) => bytes.push(byte)
+  }
+
+  hex.spaced(bytes)
+}
+
+test "each intact answer is exported under its own meter, and each damaged one is reported" (
+  capture: Capture,
+) with scenarios {
+  var input = "", readings = List<Text>(), complaints = List<Text>()
+  for n, line in capture {
+    source = "stdin:{n + 1}"
+    match line {
+      :acknowledgement => input.add("E5\n")
+      :comment => input.add("# {documented}\n")
+      :answer(id, volume, harm) => {
+        input.add("{written_answer(id, volume, harm)}\n")
+        if harm is :intact {
+          meter = "{source} {id.zero_pad(8)}"
+          readings.append(["{meter} current {volume}", "{meter} saved 7"])
+        } else {
+          complaints.push("mbus: {source}: no readings: offset ")
+        }
+      }
+    }
+  }
+
+  if not capture.any(line => line is :answer(_, _, _)) {
+    complaints.push("mbus: stdin: no telegram from a meter")
+  }
+
+  with_tool(() => {
+    result = run_command("-f csv", input)
+    rows = csv.rows(result.stdout, ',')[1..]
+    expect rows.map(row => "{row[0]} {row[1]} {row[7]} {row[13]}") == readings
+    expect result.exit_code == if complaints.is_empty() { 0 } else { 1 }
+    messages = result.stderr.lines()
+    expect messages.size == complaints.size
+    for n, complaint in complaints { expect messages[n].starts_with(complaint) }
   })
 }
 

@@ -3,7 +3,7 @@ import csv
 import json { Json }
 import unicode
 import ./model { Data, Expected, Planned }
-import ./samples { answer }
+import ./samples { answer, framed }
 import ./unit_table
 
 // Six of the longest records fit in a frame.
@@ -207,6 +207,25 @@ test "a meter's text may have any byte" {
   for byte in u8(0)..=255 {
     expect_outputs([Planned { code: :any(:fd, 0x11), data: :text([byte, 'a', byte]) }])
   }
+}
+
+test "each format shows the meter's own header" {
+  line = framed("18 FE 72 21 43 65 09 24 40 03 0C 63 14 00 00 01 06 01")
+  (format, start) = each(
+    (
+      Format.table,
+      "c:1: meter 09654321, PAD version 3, heat (inlet), status: power low, temporary error\n",
+    ),
+    (Format.csv, `c:1,09654321,PAD,heat (inlet),"power low, temporary error",1,`),
+    (
+      Format.json,
+      `{"source":"c:1","meter":"09654321","manufacturer":"PAD","version":3,`
+        + `"medium":"heat (inlet)","meter_status":"power low, temporary error","address":254,`
+        + `"access_number":99,`,
+    ),
+  )
+
+  expect for_line("c:1", line, format, UnitTable.standard()).output.starts_with(start)
 }
 
 test "a last record that's cut short gives no readings, even with a right checksum" (

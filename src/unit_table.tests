@@ -1,3 +1,5 @@
+import ./reference
+
 const heading = "code,quantity,unit,exponent\n"
 
 fn verdict(text: Str) -> Text {
@@ -16,6 +18,22 @@ test "a table adds codes to any page" {
 
   expect known.define(Code { page: :fd, number: 0x02 }) is none
   expect known.define(Code { page: :primary, number: 0x02 })?.unit == "Wh"
+}
+
+test "a table can give a unit to just the codes that have no meaning yet" {
+  (page, prefix) = each((units.Page.primary, ""), (:fb, "FB "), (:fd, "FD "), (:ef, "EF "))
+  for number in u8(0)..0x80 {
+    name = "{prefix}{hex.pair(number)}"
+    text = "{heading}{name},heat,kBTU,-2"
+    if reference.unit_codes.any(code => code.page == page.name and code.number == number) {
+      expect verdict(text) == "2: {BadRow.built_in.message}"
+    } else if name is "7B" | "7C" | "7D" | "7E" | "7F" | "FD 7D" {
+      expect verdict(text) == "2: {BadRow.not_a_unit.message}"
+    } else {
+      added = Definition { quantity: "heat", unit: "kBTU", exponent: -2 }
+      expect parse(text).added == Map.of_pairs([(Code { page, number }, added)])
+    }
+  }
 }
 
 test "a table needs its heading" {
