@@ -1,3 +1,4 @@
+import ./reference
 import ./samples { answer }
 import ./telegram
 
@@ -89,6 +90,16 @@ test "a unit code and each kind of extension are put in words" {
   ]
 
   expect meanings("01 6E 05")[1] == "VIF: heat cost allocator units"
+}
+
+test "every unit code is explained with its own scale and unit" {
+  for code in reference.unit_codes {
+    prefix = if code.page == "primary" { "" } else { code.page }
+    words = meanings("00 {prefix} {hex.pair(code.number)}").last()
+    scale = if code.exponent == 0 { "" } else { "10^{code.exponent} " }
+    unit = if code.unit == "" { "" } else { ", in {scale}{code.unit}" }
+    expect words == "{if prefix == "" { "VIF" } else { "VIFE" }}: {code.quantity}{unit}"
+  }
 }
 
 test "each encoding is named" {

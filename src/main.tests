@@ -173,6 +173,8 @@ test "a user's code is decoded, and scaled by its extensions" with scenarios {
     expect run_command("-f csv --units units.csv", input).stdout
       .contains(",decoded,saved,1,0,0,instantaneous,reactive energy,12.345,kVARh,")
 
+    write_file("reactive.hex", input)
+    expect run_command("-u units.csv reactive.hex").stdout.contains("12.345  kVARh")
     expect run_command("-f explain -u units.csv", input).stdout
       .contains("VIFE: reactive energy, in 10^-1 kVARh")
   })
@@ -198,6 +200,13 @@ test "each file is read, even after one that's missing" with scenarios {
     expect result.stderr == "mbus: \"gone.hex\": no such file or folder\n"
     expect result.stdout.starts_with("water.hex:1: meter 12345678, PAD version 1, water")
     expect result.stdout.contains("\nstdin:1: meter 06855817")
+  })
+}
+
+test "a file's name can't act on the terminal" with scenarios {
+  with_tool(() => {
+    write_file("a\u{1b}b.hex", documented)
+    expect run_command("a\u{1b}b.hex").stdout.starts_with("a\u{fffd}b.hex:1: meter 12345678")
   })
 }
 

@@ -203,6 +203,10 @@ test "every extension is shown rightly, on each kind of value and in each encodi
   }
 }
 
+test "a frame full of the shortest records shows all 120" {
+  expect_outputs(List.filled(120, Planned { code: :any(:primary, 0x06), data: :absent }))
+}
+
 test "a meter's text may have any byte" {
   for byte in u8(0)..=255 {
     expect_outputs([Planned { code: :any(:fd, 0x11), data: :text([byte, 'a', byte]) }])

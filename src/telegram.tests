@@ -45,11 +45,20 @@ test "only a meter's plain variable data is read" {
   expect summary(framed("{each("08", "18", "28", "38")} 05 72 {head} 00 00")) == "06855817: "
   expect summary(framed("53 05 72 {head} 00 00")) == "4: control field 53 isn't a meter's answer"
   expect summary(framed("08 05 70 08")) == "6: the meter reports an application error (CI 70)"
+  expect summary(framed("08 05 71 08")) == "6: the meter reports an alarm (CI 71)"
+  expect summary(framed("08 05 73 08")) == "6: the fixed data structure (CI 73) isn't supported"
   expect summary(framed("08 05 76 {head} 00 00"))
     == "6: only variable data (CI 72) is supported, and this is CI 76"
 
   expect summary(framed("08 05 72 {head} 00")) == "7: the header is cut short"
   expect summary(framed("08 05 72 {head} 10 05 01 06 01")) == "17: the records are encrypted"
+}
+
+test "a long frame is skipped just if its control field is the master's" {
+  for control in u8(0)..=255 {
+    bytes = hex.parse(framed("{hex.pair(control)} FE 50"))
+    expect (other_traffic(bytes) is not none) == [u8(0x43), 0x53, 0x73].has(control)
+  }
 }
 
 test "other traffic is recognized only if it's intact" {

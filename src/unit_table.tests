@@ -57,6 +57,7 @@ test "a bad row is refused, with its line" {
     ("6F,heat,kBTU,", BadRow.bad_scale),
     ("6F,heat,kBTU,0.1", BadRow.bad_scale),
     ("6F,heat,kBTU,31", BadRow.bad_scale),
+    ("6F,heat,kBTU,-31", BadRow.bad_scale),
   )
 
   expect verdict("{heading}EF 01,mass,lb,0\n{row}") == "3: {bad.message}"

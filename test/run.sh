@@ -29,6 +29,12 @@ expect_exit 1 "$PROGRAM" < truncated
 expect_text err 'the frame is cut short'
 test ! -s out
 
+# Readings that couldn't be written mustn't pass for a finished export.
+if [ -w /dev/full ]; then
+  expect_exit 2 sh -c '"$PROGRAM" in > /dev/full'
+  expect_text err 'the disk is full'
+fi
+
 expect_exit 2 "$PROGRAM" missing
 expect_text err 'no such file or folder'
 
