@@ -70,8 +70,5 @@ proof fn next_pair(text: [u8], at: Int, end: Int, high: Int, low: Int) {
 
   claim written_digits(text[..end]) == written_digits(text[..at]) + [high, low]
 
-  prove text[..end] == text[..at] + [text[at]] + [text[at + 1]] + text[at + 2..end]
-  prove written_digits([text[at]]) == [high]
-  prove written_digits([text[at + 1]]) == [low]
   prove written_digits(text[at + 2..end]).is_empty()
 }

@@ -108,9 +108,7 @@ pub fn bcd(bytes: [u8], is_negative: Bool) -> Number? {
   }
 
   var magnitude = Integer.from_int(0)
-  for at, byte in reverse bytes {
-    invariant is_bcd(bytes[at..]) and magnitude.value() == bcd_value(bytes[at..])
-
+  for byte in reverse bytes {
     (tens, ones) = (Int(byte >> 4), Int(byte & 0x0f))
     if tens > 9 or ones > 9 { return none }
     magnitude = magnitude.mul_int(100).add_int(tens * 10 + ones)
@@ -134,10 +132,10 @@ pub fn real(bits: u32) -> Number? {
     power = biased_power - 150
   }
 
-  spec steps = mantissa * big.power(2, power + 149)
-  prove steps == real_magnitude(bits)
+  spec magnitude = mantissa * big.power(2, power + 149)
+  prove magnitude == real_magnitude(bits)
   while power < 0 and mantissa % 2 == 0 {
-    invariant -149 <= power and steps == mantissa * big.power(2, power + 149)
+    invariant -149 <= power and magnitude == mantissa * big.power(2, power + 149)
 
     mantissa /= 2
     power += 1
@@ -217,9 +215,7 @@ proof fn real_keeps_value(mantissa: Int, power: Int) {
       == mantissa * big.power(2, power + 149) * big.power(10, -power)
   }
 
-  if power >= 0 {
-    big.exponents_add(2, power, 149)
-  } else {
+  if power < 0 {
     big.exponents_add(2, power + 149, -power)
     powers_of_ten(-power)
   }

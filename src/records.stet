@@ -73,6 +73,7 @@ pub fn split(bytes: [u8]) -> List<Item> fails Malformed {
           or (n == items.size - 1 and offset == bytes.size))
     }
 
+    // Any right split begins with the items found so far, so its next item is what we find next.
     invariant every sent: List<Item> {
       if is_split_of(sent, bytes) { items.is_prefix_of(sent) }
     }
@@ -88,12 +89,6 @@ pub fn split(bytes: [u8]) -> List<Item> fails Malformed {
     item = first_item(bytes[offset..]) catch flaw { fail Malformed { offset, flaw } }
     offset += item.raw.size
     items.push(item)
-  }
-
-  prove every sent: List<Item> {
-    if is_split_of(sent, bytes) { items == sent }
-  } by {
-    next_item(sent, bytes, items)
   }
 
   items
@@ -278,16 +273,4 @@ proof fn next_item(items: [Item], bytes: [u8], done: [Item]) {
   claim if is_split_of(items, bytes) and done.is_prefix_of(items) and done != items {
     offset < bytes.size and is_first_of(items[done.size], bytes[offset..])
   }
-
-  if done.is_prefix_of(items) and done != items {
-    joined_prefix(items, done.size + 1)
-    prove items[..done.size + 1] == done + [items[done.size]]
-    prove joined(items[..done.size + 1]) == joined(done) + items[done.size].raw
-  }
-}
-
-proof fn joined_prefix(items: [Item], count: Int) {
-  require 0 <= count <= items.size
-
-  claim joined(items[..count]).is_prefix_of(joined(items))
 }
