@@ -48,25 +48,57 @@ twice, or one that's built in or manufacturer-specific.
 
 ## What's proved
 
-- Each storage, tariff and subunit bit of a record's chain of up to ten extensions lands in its own
-  place, and no other bit is set. A reading is current just if it has no storage bit and isn't marked
-  as a future value.
-- A frame passes its check just if its delimiters, lengths and checksum are right, and no telegram is
-  decoded otherwise. Cutting such a frame short, or changing any one byte, makes it fail.
-- Each byte after a decoded telegram's header, up to the checksum, is in exactly one record or
-  filler, and no chain of extensions is cut in two. The size of a record's data is only tested.
-- A record is decoded only if its unit is in a table or in the record's own text, and all of its
-  extensions are known. An undecoded record's row has no quantity, value or unit.
-- An integer's or a BCD number's power of ten is its unit code's plus all of its extensions'. Placing
-  the decimal point moves every digit by just that many places. Reading the digits and the sign from
-  the bytes, and joining these steps in the output, are only tested.
-- A user's table doesn't change the meaning of a built-in code.
-- No index or sum in the decoder goes out of range. A few internal assumptions and the count of lines
-  are checked at run time.
+The proofs follow a line from its hexadecimal digits to the rows that the table, CSV and JSON are
+written from. They take the claims of Stet's own libraries as given.
+
+**Which telegrams are read**
+- A line's bytes are exactly its digits before any comment. That a good line is accepted is only
+  tested.
+- A frame passes its check just if its delimiters, lengths and checksum are right. Cutting such a
+  frame short, or changing any one byte, makes it fail.
+- A telegram is decoded just if it's an intact, unencrypted answer with CI 72 whose records are all
+  whole. An unknown code or a bad value never refuses it.
+- Any other line gives no output as a table, CSV or JSON, and isn't explained as a telegram. A
+  damaged frame that begins with 68 always gives a complaint. Printing these is only tested.
+
+**Records**
+- Each byte after the header, up to the checksum, is in exactly one record or filler. No chain of
+  extensions is cut in two, and a record's data has the size and encoding that its DIF or length
+  byte gives.
+- Each storage, tariff and subunit bit of a chain of up to ten extensions lands in its own place, and
+  no other bit is set. A reading is future just if it's marked so, current just if it isn't and has
+  no storage bit, and otherwise saved.
+- A record is decoded just if its unit is in a table or in its own text, all of its extensions are
+  known and apply to it, and its data is a value of that kind.
+- A reading has its own code's quantity and unit, with each extension's qualifier or divisor. What
+  the built-in table says of a unit code is only tested.
+- A user's table doesn't change the meaning of a built-in code, and can't list one, an escape or the
+  manufacturer's code.
+
+**Values and rows**
+- An integer of any width, a BCD number or a real is exactly the number in its bytes, with its sign,
+  times its unit code's and all of its extensions' powers of ten. A row has that number with every
+  digit in its place.
+- Each field of a date or time comes from its own bits, and one that doesn't exist is undecoded.
+  Writing out dates, text, BCD identifiers, flags and raw bytes is only tested.
+- Every record gets one row, in order, with its own storage number, tariff, subunit and function, and
+  its reading's period, quantity, value and unit. An undecoded record's row has no period, quantity,
+  value or unit.
+
+No index or sum in the decoder goes out of range. A few internal assumptions and the count of lines
+are checked at run time.
 
 ## What's only tested
 
-The built-in code tables, hexadecimal input, the header, numbers, dates, text, reading a unit table,
-and the four output formats. Generated readings are encoded by separate code and compared with the
-CSV export, and a script runs 400,000 records through each format. Nothing has been tried against a
-real meter: see NOTES.md. M-Bus's one-byte checksum can't catch two changes that cancel out.
+- **The built-in unit codes and media.** Every code is compared with a second table, and so is every
+  extension. Both tables are from memory, as are the claims, so they would share a misremembered
+  code. Nothing has been tried against the standard's text or a real meter: see NOTES.md.
+- **The four output formats.** A separate model writes records, and works out their rows. Its
+  generated records, and every unit code and extension with each kind of encoding, are compared with
+  the table, the CSV, the JSON and the explanation's headings and values. The explanation's other
+  lines have examples. A script runs 400,000 records through each format.
+- **The command.** Generated captures with damaged lines check which meter each reading stands under,
+  the complaints and the exit code. The header's fields, reading a unit table and the options have
+  examples.
+
+M-Bus's one-byte checksum can't catch two changes that cancel out.
