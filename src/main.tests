@@ -155,6 +155,23 @@ test "a comment can't swallow the telegrams after a lone carriage return" with s
   })
 }
 
+test "a unit that's sent before its VIFE doesn't turn saved values into today's energy"
+    with scenarios {
+  // The first unit is "C" with a NUL after it, and the second is "%".
+  records = each(
+    "02 FC 02 00 43 74 04 06 44 06 51 82 00 00",
+    "02 FC 01 25 74 C0 22 {"2F ".repeat(33)} 42 6C 5F 3C 0C 14 89 18 56 00 02 59 3A 09",
+  )
+
+  with_tool(() => {
+    expect run_command("", input: answer(records)) == CommandResult {
+      exit_code: 1,
+      stderr: "mbus: stdin:1: no readings: offset 19: "
+        + "the record's plain-text unit doesn't follow its extension bytes\n",
+    }
+  })
+}
+
 test "an explanation also covers the lines that give no readings" with scenarios {
   with_tool(() => {
     result = run_command("-f explain", input: "E5\n69\n{documented}")
