@@ -64,6 +64,12 @@ pub fn split(bytes: [u8]) -> List<Item> fails Malformed {
     if is_split_of(sent, bytes) { succeeds and result == sent }
   }
 
+  // A record with its unit before its VIFEs would be cut in the wrong place, and so would all those
+  // after it. It's never among the items, so its telegram is refused.
+  claim if succeeds {
+    every n in 0..result.size { not has_unit_first(bytes[joined(result[..n]).size..]) }
+  }
+
   var items = List<Item>(), offset = 0
   while offset < bytes.size {
     invariant offset <= bytes.size and joined(items) == bytes[..offset]
@@ -72,6 +78,8 @@ pub fn split(bytes: [u8]) -> List<Item> fails Malformed {
         and (item.content is not :manufacturer_data(_)
           or (n == items.size - 1 and offset == bytes.size))
     }
+
+    invariant every n in 0..items.size { not has_unit_first(bytes[joined(items[..n]).size..]) }
 
     // Any right split begins with the items found so far, so its next item is what we find next.
     invariant every sent: List<Item> {
@@ -101,6 +109,8 @@ fn first_item(bytes: [u8]) -> Item fails Flaw {
   claim every sent: Item {
     if is_first_of(sent, bytes) { succeeds and result == sent }
   }
+
+  claim if has_unit_first(bytes) { fails }
 
   dif = bytes[0]
   if dif == idle_filler { return Item { raw: bytes[..1], content: :filler } }
@@ -240,6 +250,18 @@ spec fn has_whole_unit(record: Record) -> Bool {
   size = record.unit_text.first() else return true
   text = record.unit_text[1..]
   text.size == size and (record.vifes.is_empty() or every byte in text { byte >= 0x20 })
+}
+
+// Whether the bytes begin as some meters' records do, with the unit's length and text straight
+// after the VIF. The text has up to 127 characters, and may be padded with NULs.
+spec fn has_unit_first(bytes: [u8]) -> Bool {
+  last_dif_at = bytes.find_where(byte => byte < 0x80) else return false
+  rest = bytes[last_dif_at + 1..]
+  bytes[0] % 16 != 15
+    and rest.size > 2
+    and rest[0] == 0xfc
+    and 1 <= rest[1] <= min(127, rest.size - 2)
+    and every byte in rest[2..2 + rest[1]] { byte == 0 or byte >= 0x20 }
 }
 
 // The data has the encoding and the size that the DIF gives, or else that its length byte gives.
