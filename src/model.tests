@@ -112,6 +112,11 @@ fn Planned.modifier_codes(self) -> List<u8> {
   })
 }
 
+// An empty unit after a VIFE looks like the NUL that ends a unit which was sent first.
+pub fn Planned.is_ambiguous(self) -> Bool {
+  @unit_code() is (:primary, 0x7c) and not @modifiers.is_empty() and @unit_text.is_empty()
+}
+
 pub fn Planned.bytes(self) -> List<u8> {
   (encoding, length) = @data.layout()
   dif = Int(@is_odd_storage) * 64 + @function * 16 + Int(encoding)

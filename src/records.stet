@@ -168,11 +168,13 @@ fn chain_end(bytes: [u8], start: Size) -> Size fails Flaw {
 fn unit_text_end(bytes: [u8], start: Size, vif: u8) -> Size fails Flaw {
   if vif & 0x7f != 0x7c { return start }
   size = bytes.get(start) else fail :cut_short
-  text = bytes.slice(start + 1, start + 1 + size) else fail :cut_short
 
-  // Some meters send the text before the VIFEs. We'd take a letter for the length and swallow the
-  // records that follow, which shows as control characters in the text.
-  if vif == 0xfc and text.any(byte => byte < ' ') { fail :unreadable_unit }
+  // Some meters send the text before the VIFEs. Its length then passes for a VIFE, and a character
+  // or a NUL stands here. Taking that for the length would cut every later record wrongly.
+  has_vifes = vif == 0xfc
+  if has_vifes and size is not 1..=31 { fail :unreadable_unit }
+  text = bytes.slice(start + 1, start + 1 + size) else fail :cut_short
+  if has_vifes and text.any(byte => byte < ' ') { fail :unreadable_unit }
   start + 1 + size
 }
 
@@ -245,11 +247,13 @@ spec fn is_well_cut(item: Item) -> Bool {
   }
 }
 
-// A plain-text unit is as long as its first byte says. After VIFEs, it has no control characters.
+// A plain-text unit is as long as its first byte says. After VIFEs, it has 1 to 31 characters, and
+// none of them is a control character.
 spec fn has_whole_unit(record: Record) -> Bool {
   size = record.unit_text.first() else return true
   text = record.unit_text[1..]
-  text.size == size and (record.vifes.is_empty() or every byte in text { byte >= 0x20 })
+  text.size == size
+    and (record.vifes.is_empty() or (0 < size < 32 and every byte in text { byte >= 0x20 }))
 }
 
 // Whether the bytes begin as some meters' records do, with the unit's length and text straight

@@ -63,3 +63,15 @@ test "a unit that's sent before its extensions doesn't swallow later records" {
   expect cut("02 FC 03 48 52 25 74 22 15 {"01 13 05 ".repeat(30)}")
     == "0: the record's plain-text unit doesn't follow its extension bytes"
 }
+
+test "a unit has 1 to 31 characters after a VIFE, and any number without one" {
+  for size in u8(0)..=40 {
+    unit = "{hex.pair(size)}{" 41".repeat(size)}"
+    expect_cut("01 7C {unit} 05")
+    if size is 1..=31 {
+      expect_cut("01 FC 74 {unit} 05")
+    } else {
+      expect cut("01 FC 74 {unit} 05") == "0: {Flaw.unreadable_unit}"
+    }
+  }
+}

@@ -20,7 +20,20 @@ fn expected_rows(plan: [Planned]) -> List<Expected> {
 }
 
 fn expect_outputs(plan: [Planned]) {
-  expect_shown(plan.flat_map(planned => planned.bytes()), expected_rows(plan))
+  for planned in plan {
+    if planned.is_ambiguous() { expect_refused(planned.bytes()) }
+  }
+
+  readable = plan.filter(planned => not planned.is_ambiguous())
+  expect_shown(readable.flat_map(planned => planned.bytes()), expected_rows(readable))
+}
+
+fn expect_refused(records: [u8]) {
+  line = answer(hex.spaced(records))
+  for format in [Format.table, :csv, :json] {
+    report = for_line("capture:1", line, format, UnitTable.standard())
+    expect report.output.is_empty() and report.problem is not none
+  }
 }
 
 fn expect_shown(records: [u8], expected: [Expected]) {
@@ -152,14 +165,15 @@ test "fillers and a manufacturer's data don't disturb the records" (
     (u8(0x0f), "")
   }
 
+  readable = plan.filter(planned => not planned.is_ambiguous())
   last = Expected {
-    record: plan.size + 1,
+    record: readable.size + 1,
     note: "manufacturer-specific data{remark}",
     raw: hex.spaced([dif] + tail),
   }
 
-  records = plan.flat_map(planned => [u8(0x2f)] + planned.bytes()) + [0x2f, dif] + tail
-  expect_shown(records, expected_rows(plan) + [last])
+  records = readable.flat_map(planned => [u8(0x2f)] + planned.bytes()) + [0x2f, dif] + tail
+  expect_shown(records, expected_rows(readable) + [last])
 }
 
 type Correction = u8 where 0x70 <= it <= 0x77
@@ -237,14 +251,8 @@ test "a last record that's cut short gives no readings, even with a right checks
   last: Planned,
 ) {
   bytes = last.bytes()
-  intact = plan.flat_map(planned => planned.bytes())
-  for size in 1..bytes.size {
-    line = answer(hex.spaced(intact + bytes[..size]))
-    for format in [Format.table, :csv, :json] {
-      report = for_line("capture:1", line, format, UnitTable.standard())
-      expect report.output.is_empty() and report.problem is not none
-    }
-  }
+  intact = plan.filter(planned => not planned.is_ambiguous()).flat_map(planned => planned.bytes())
+  for size in 1..bytes.size { expect_refused(intact + bytes[..size]) }
 }
 
 // Random bytes seldom make a whole record, so these are padded with fillers.
