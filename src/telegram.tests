@@ -23,6 +23,11 @@ test "an unknown record doesn't disturb those around it" {
     == "06855817: 1000 Wh, unknown unit code 6F, idle filler, 2000 Wh, manufacturer-specific data"
 }
 
+test "a unit that's padded with a NUL doesn't cost the telegram its readings" {
+  expect summary(answer("02 FC 74 04 00 48 52 25 22 15 04 06 E7 91 00 00"))
+    == `06855817: 54.10 %RH\x00, 37351000 Wh`
+}
+
 test "a broken record refuses the intact ones before it" {
   expect summary(answer("01 06 01 04 06 01 02")) == "22: the record runs past the end of the frame"
 }
