@@ -8,7 +8,7 @@ type Below128 = u8 where it < 128
 type Below16 = Int where 0 <= it < 16
 type Below4 = Int where 0 <= it < 4
 type TwelveDigits = Int where 0 <= it <= 999_999_999_999
-type Printable = u8 where it >= 0x20
+pub type UnitLetter = u8 where it == 0 or it >= 0x20  // A NUL is padding.
 
 pub data Extension { storage: Below16, tariff: Below4, subunit: Bool }
 pub type Page = primary | fb | fd | ef
@@ -54,7 +54,7 @@ pub type Data =
 
 type Extensions = List<Extension> where it.size <= 10
 type Modifiers = List<Modifier> where it.size <= 10
-type UnitText = List<Printable> where it.size <= 2
+type UnitText = List<UnitLetter> where it.size <= 2
 
 pub data Planned {
   is_odd_storage: Bool = false,

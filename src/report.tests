@@ -263,3 +263,14 @@ test "any records can be shown in every format, with no control characters" (rec
     expect output.char_list().all(char => char == '\n' or not char.is_unsafe_to_print())
   }
 }
+
+test "a unit may have any character or padding, in any place, with or without a VIFE" {
+  modifiers = List.filled(each(0, 1, 2), model.Modifier.any(0x74))
+  for byte in u8(0)..=255 {
+    letter = model.UnitLetter.of(byte) else continue
+    expect_outputs([
+      Planned { code: :plain_text, modifiers, unit_text: ['C', letter], data: :binary(5410, :two) },
+      Planned { code: :plain_text, modifiers, unit_text: [letter, 'C'], data: :binary(5410, :two) },
+    ])
+  }
+}
