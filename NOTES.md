@@ -28,7 +28,7 @@
   more than ten extensions in a chain.
 - A plain-text unit is expected after the VIFEs, and a telegram that has it before them is refused.
   So that the two can be told apart, a unit after VIFEs must have 1 to 31 characters, and no control
-  character. Any other refuses the telegram too.
+  character but NUL. Any other refuses the telegram too.
 - A record with no usable value is undecoded too: no data, a BCD digit above 9, an infinity or NaN, an
   invalid or recurring date, or an error extension. A highest BCD digit of F is a minus sign.
 - Additive corrections and the extensions for the date or duration of an event are undecoded.

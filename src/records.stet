@@ -169,14 +169,17 @@ fn unit_text_end(bytes: [u8], start: Size, vif: u8) -> Size fails Flaw {
   if vif & 0x7f != 0x7c { return start }
   size = bytes.get(start) else fail :cut_short
 
-  // Some meters send the text before the VIFEs. Its length then passes for a VIFE, and a character
-  // or a NUL stands here. Taking that for the length would cut every later record wrongly.
+  // Some meters send the text before the VIFEs. Its length then passes for a VIFE, and its last
+  // character stands here. Taking that for the length would cut every later record wrongly.
   has_vifes = vif == 0xfc
-  if has_vifes and size is not 1..=31 { fail :unreadable_unit }
+  if has_vifes and is_unit_character(size) { fail :unreadable_unit }
   text = bytes.slice(start + 1, start + 1 + size) else fail :cut_short
-  if has_vifes and text.any(byte => byte < ' ') { fail :unreadable_unit }
+  if has_vifes and not text.all(byte => is_unit_character(byte)) { fail :unreadable_unit }
   start + 1 + size
 }
+
+// A NUL is padding.
+fn is_unit_character(byte: u8) -> Bool { byte == 0 or byte >= ' ' }
 
 // The encoding and size in bytes for the low four bits of a DIF.
 table fixed_layout(code: u8) -> (Encoding, Size)? {
@@ -248,12 +251,12 @@ spec fn is_well_cut(item: Item) -> Bool {
 }
 
 // A plain-text unit is as long as its first byte says. After VIFEs, it has 1 to 31 characters, and
-// none of them is a control character.
+// no control character but NUL.
 spec fn has_whole_unit(record: Record) -> Bool {
   size = record.unit_text.first() else return true
   text = record.unit_text[1..]
   text.size == size
-    and (record.vifes.is_empty() or (0 < size < 32 and every byte in text { byte >= 0x20 }))
+    and (record.vifes.is_empty() or (0 < size < 32 and every byte in text { byte is not 1..=31 }))
 }
 
 // Whether the bytes begin as some meters' records do, with the unit's length and text straight

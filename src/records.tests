@@ -75,3 +75,7 @@ test "a unit has 1 to 31 characters after a VIFE, and any number without one" {
     }
   }
 }
+
+test "a unit after a VIFE has no control character but NUL" {
+  expect cut("01 FC 74 02 41 {hex.pair(u8(each(1..=31)))} 05") == "0: {Flaw.unreadable_unit}"
+}
