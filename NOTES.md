@@ -3,11 +3,19 @@
 ## Open questions
 - The text of EN 13757-3 wasn't at hand, and nor was a meter. The code tables follow the well-known
   M-Bus documentation from memory. Can someone compare them with the standard before the first bill?
+- Should the lowest signed integer be undecoded? Newer editions use it for "invalid", and older
+  meters as a number. It's shown as a number, so `04 06 00 00 00 80` is a current energy of
+  -2147483648000 Wh, with no warning.
+- Should a last DIFE of 00 mark a register number, as in newer editions? It adds nothing, as for
+  older meters, so `84 00 06 …` is current, even if a newer meter means a saved register 0.
 - Should any signature other than 00 00 be refused? Only security modes 1 to 15 are taken as
-  encrypted, since older meters send values such as FF FF with plain records.
-- Newer editions give two more things a meaning, which older meters send as ordinary data. Should
-  they be followed? The lowest signed integer is shown as a number and not as "invalid", and a last
-  DIFE of 00 adds nothing, and doesn't turn the storage number into a register number.
+  encrypted, since older meters send values such as FF FF with plain records. Records that were
+  encrypted under a higher mode would sometimes give false readings.
+- Should text be undecoded where a number is expected? It's shown as sent if it needs no scaling, so
+  `0D 03 03 52 52 45` is a decoded energy of "ERR" Wh.
+- Should a plain-text unit that's sent before its VIFEs be read, as in `02 FC 03 48 52 25 74 …`? Some
+  meters do that, and all their readings are refused. An option could say which order a meter uses,
+  and would also lift the limit of 31 characters below.
 
 ## Rules that must always hold
 1. Last year's total never passes for today's: every bit of a record's storage number, tariff and
@@ -41,6 +49,8 @@
 - BCD identifiers keep their leading zeros, flags are in hexadecimal, and control characters and
   backslashes in a meter's text are written as in `\x1B`.
 - Telegrams aren't joined. If more records follow in the next one, the last row's note says so.
+- Only one unit table is used: if `--units` is given twice, the last one.
+- A user's code 6F takes no extensions, since with its extension bit it's the escape EF.
 - Idle fillers aren't records, and only the explanation shows them.
 - In CSV, text that a spreadsheet would run as a formula gets a `'` in front. In JSON, values are
   strings, and a field with nothing to say is left out.

@@ -43,8 +43,9 @@ spreadsheet mustn't drop leading zeros or round long numbers.
     $ tmp/mbus --units examples/units.csv examples/flat.hex
 
 Write the code as the "unknown unit code" note shows it. The value is the meter's number times ten to
-the exponent, which may be from -30 to 30, and extensions apply as usual. A table can't list a code
-twice, or one that's built in or manufacturer-specific.
+the exponent, which may be from -30 to 30, and extensions apply as usual. The number is read with a
+sign, so a table can't add a date, flags or an unsigned counter. It can't list a code twice, or one
+that's built in or manufacturer-specific.
 
 ## What's proved
 
@@ -57,9 +58,14 @@ written from. They take the claims of Stet's own libraries as given.
 - A frame passes its check just if its delimiters, lengths and checksum are right. Cutting such a
   frame short, or changing any one byte, makes it fail.
 - A telegram is decoded just if it's an intact, unencrypted answer with CI 72 whose records are all
-  whole. An unknown code or a bad value never refuses it.
+  whole. An unknown unit code, an unknown extension or a bad value never refuses it. A record whose
+  length isn't certain does, and NOTES.md lists those.
+- A record that has a plain-text unit before its VIFEs, against the standard's order, is never read
+  as something else: its telegram is refused. That covers a text of 1 to 127 characters, with no
+  control character but NUL.
 - Any other line gives no output as a table, CSV or JSON, and isn't explained as a telegram. A
-  damaged frame that begins with 68 always gives a complaint. Printing these is only tested.
+  damaged frame that begins with 68 always gives a complaint. That an encrypted or unsupported answer
+  does too is only tested, and so is printing any of these.
 
 **Records**
 - Each byte after the header, up to the checksum, is in exactly one record or filler. No chain of
