@@ -70,5 +70,6 @@ proof fn next_pair(text: [u8], at: Int, end: Int, high: Int, low: Int) {
 
   claim written_digits(text[..end]) == written_digits(text[..at]) + [high, low]
 
+  // The separators add no digits.
   prove written_digits(text[at + 2..end]).is_empty()
 }
