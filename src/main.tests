@@ -172,6 +172,67 @@ test "a unit that's sent before its VIFE doesn't turn saved values into today's 
   })
 }
 
+test "the marker for an invalid value isn't shown as a reading" with scenarios {
+  with_tool(() => {
+    expect run_command("", input: answer("04 06 00 00 00 80 44 06 51 82 00 00 02 5A 00 80"))
+      == CommandResult {
+        stdout: """
+          stdin:1: meter 06855817, KAM version 8, heat (outlet), status: ok
+          #  period  storage  tariff  subunit  function       quantity      value  unit  note
+          1                0       0        0  instantaneous  UNDECODED                  the meter marks the value as invalid: 04 06 00 00 00 80
+          2  saved         1       0        0  instantaneous  energy     33361000  Wh
+          3                0       0        0  instantaneous  UNDECODED                  the meter marks the value as invalid: 02 5A 00 80
+
+
+          """,
+      }
+  })
+}
+
+// Exports an answer that has these records, all with storage, tariff and subunit 0. Each comes with
+// its row's quantity, value, unit and note, and is undecoded if it has no quantity.
+fn expect_exported(options: Str, cases: [(Str, Str)]) {
+  var expected = List<Text>()
+  for n, (raw, outcome) in cases {
+    status = if outcome.starts_with(",") { "undecoded," } else { "decoded,current" }
+    expected.push(
+      "stdin:1,06855817,KAM,heat (outlet),ok,{n + 1},{status},0,0,0,instantaneous,{outcome},{raw}"
+    )
+  }
+
+  result = run_command("-f csv {options}", input: answer(cases.map(case => case.0).join(" ")))
+  expect result.exit_code == 0 and result.stderr == ""
+  expect csv.rows(result.stdout, ',')[1..].map(row => row.join(",")) == expected
+}
+
+const marked_invalid = ",,,the meter marks the value as invalid"
+
+test "only the lowest integer of a width is invalid, and an error keeps its note" with scenarios {
+  with_tool(() => expect_exported("", [
+    ("01 5B 80", marked_invalid),
+    ("01 5B 81", "flow temperature,-127,degC,"),
+    ("02 5A 80 00", "flow temperature,12.8,degC,"),
+    ("03 2B 00 00 80", marked_invalid),
+    ("04 06 01 00 00 80", "energy,-2147483647000,Wh,"),
+    ("06 03 00 00 00 00 00 80", marked_invalid),
+    ("07 03 00 00 00 00 00 00 00 80", marked_invalid),
+    ("0D 03 E5 00 00 00 00 80", marked_invalid),
+    ("04 86 3B 00 00 00 80", marked_invalid),
+    ("04 86 18 00 00 00 80", ",,,error or unknown extension 18"),
+  ]))
+}
+
+test "the marker's bytes are a value if they have no sign, or are BCD or a real" with scenarios {
+  with_tool(() => expect_exported("", [
+    ("01 7A 80", "bus address,128,,"),
+    ("02 FD 60 00 80", "reset counter,32768,,"),
+    ("01 FD 17 80", "error flags,0x80,,"),
+    ("04 78 00 00 00 80", "fabrication number,2147483648,,"),
+    ("0C 06 00 00 00 80", "energy,80000000000,Wh,"),
+    ("05 2B 00 00 00 80", "power,0,W,"),
+  ]))
+}
+
 test "an explanation also covers the lines that give no readings" with scenarios {
   with_tool(() => {
     result = run_command("-f explain", input: "E5\n69\n{documented}")
