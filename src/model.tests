@@ -257,6 +257,10 @@ fn Data.value(self, kind: Str, exponent: Int) -> (Text, Bool) {
   text = match (kind, self) {
     ("amount", :binary(n, width)) => {
       unused_bits = 64 - 8 * width.size
+      if n <<% unused_bits == Int.min_value() {
+        fail Undecoded { note: "the meter marks the value as invalid" }
+      }
+
       scaled_by_hand("{(n <<% unused_bits) >> unused_bits}", exponent)
     }
     ("count" | "identifier", :binary(n, width)) => {

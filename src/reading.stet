@@ -54,6 +54,13 @@ pub fn decode(record: Record, known: UnitTable) -> Outcome {
       and chain.modifiers.all(byte => vif.applies_to(base.kind, byte % 128))
       and has_value(record, base.kind, vif.total_exponent(base, chain.modifiers)))
 
+  // Whatever the code, a number from a binary integer is above the lowest that its width can hold.
+  claim if result is :decoded(reading)
+      and reading.value is :number(amount)
+      and record.encoding is :integer {
+    2 * amount.coefficient.value() > -pow256(record.data.size)
+  }
+
   // A value is current just if none of its bytes has a storage bit or says that it's in the future.
   claim if result is :decoded(reading) {
     (reading.period is :current)
@@ -210,11 +217,13 @@ spec fn is_number_of(amount: Number, record: Record, kind: Kind, exponent: Int) 
   whole_number(record, kind) is some(n) and amount.is_exactly(n, exponent)
 }
 
-// Among binary integers, only an amount has a sign.
+// Among binary integers, only an amount has a sign, and then the lowest one isn't a number.
 spec fn whole_number(record: Record, kind: Kind) -> Int? {
   data = record.data
   match record.encoding {
-    :integer => if kind is :amount { number.twos_complement(data) } else { little_endian(data) }
+    :integer if kind is not :amount => little_endian(data)
+    :integer if 2 * number.twos_complement(data) > -pow256(data.size) =>
+      number.twos_complement(data)
     :bcd => number.signed_bcd_value(data)
     :positive_bcd if number.is_bcd(data) => number.bcd_value(data)
     :negative_bcd if number.is_bcd(data) => -number.bcd_value(data)

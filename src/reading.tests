@@ -62,3 +62,22 @@ test "data that isn't a value gives no reading" {
   expect describe(each("0A 6C 5F 1C", "03 6D 01 02 03", "0D 6D E4 1A 2F 65 11", "0D 06 01 35"))
     == "undecoded: this encoding isn't supported for the quantity"
 }
+
+test "the lowest signed integer of every width is invalid, and one changed bit makes it a number" {
+  var widths: List<(Text, Int)> = [("01 03", 1), ("02 03", 2), ("03 03", 3), ("04 03", 4)]
+  widths.append([("06 03", 6), ("07 03", 8)])
+  for size in 1..16 { widths.push(("0D 03 E{size.hex(1)}", size)) }
+  for n, size in [16, 20, 24, 28, 32, 48, 64] { widths.push(("0D 03 F{n}", size)) }
+
+  for (start, size) in widths {
+    lowest = List.filled(size - 1, u8(0)) + [0x80]
+    expect describe("{start} {hex.spaced(lowest)}")
+      == "undecoded: the meter marks the value as invalid"
+
+    for bit in 0..8 * size {
+      var other = copy lowest
+      other[bit / 8] ^= u8(1) << (bit % 8)
+      expect describe("{start} {hex.spaced(other)}") == "current energy: {number.signed(other)} Wh"
+    }
+  }
+}

@@ -185,9 +185,10 @@ test "a volume is scaled by any chain of corrections" (plan: Plan, corrections: 
   expect_outputs(plan.map(planned => Planned { ..planned, code: :any(:primary, 0x13), modifiers }))
 }
 
-// A value in each encoding, among them a valid date of each size.
+// A value in each encoding, among them a valid date of each size and the marker for "invalid".
 const each_encoding: List<Data> = [
   :binary(-2, :three),
+  :binary(-0x8000, :two),
   :binary(0x3c5f, :two),
   :binary(0x3741_b73b, :four),
   :binary(0x1b37_4177_3b7b, :six),
