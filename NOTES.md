@@ -3,9 +3,6 @@
 ## Open questions
 - The text of EN 13757-3 wasn't at hand, and nor was a meter. The code tables follow the well-known
   M-Bus documentation from memory. Can someone compare them with the standard before the first bill?
-- Should the lowest signed integer be undecoded? Newer editions use it for "invalid", and older
-  meters as a number. It's shown as a number, so `04 06 00 00 00 80` is a current energy of
-  -2147483648000 Wh, with no warning.
 - Should a last DIFE of 00 mark a register number, as in newer editions? It adds nothing, as for
   older meters, so `84 00 06 …` is current, even if a newer meter means a saved register 0.
 - Should any signature other than 00 00 be refused? Only security modes 1 to 15 are taken as
@@ -25,6 +22,8 @@
 4. Scaling never loses a digit: I get exactly the meter's number times its power of ten.
 5. No record goes missing, and no byte is read as part of the wrong record.
 6. My own unit table can add codes, but can't change what a standard code means.
+7. A measured quantity's value is never the meter's marker for "invalid". Every other number is
+   decoded.
 
 ## Other rules
 - Intact acknowledgements, requests and commands from the master are skipped without complaint.
@@ -39,6 +38,11 @@
   character but NUL. Any other refuses the telegram too.
 - A record with no usable value is undecoded too: no data, a BCD digit above 9, an infinity or NaN, an
   invalid or recurring date, or an error extension. A highest BCD digit of F is a minus sign.
+- Wherever a binary integer is read with a sign, the lowest of its width is the marker for "invalid",
+  and its record is undecoded. That includes a user's codes and plain-text units. Identifiers,
+  counters, flags, BCD and reals have no such marker.
+- A record with an unknown code or extension, or an error extension, has that as its note, whatever
+  its data.
 - Additive corrections and the extensions for the date or duration of an event are undecoded.
 - An undecoded record keeps its storage number, tariff and subunit, but has no period, since an
   unknown extension might change it.

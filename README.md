@@ -85,6 +85,8 @@ written from. They take the claims of Stet's own libraries as given.
 - An integer of any width, a BCD number or a real is exactly the number in its bytes, with its sign,
   times its unit code's and all of its extensions' powers of ten. A row has that number with every
   digit in its place.
+- The lowest signed integer of any width, which means "invalid", is never a reading. Every other
+  integer is still a number. The wording of an undecoded record's note is only tested.
 - Each field of a date or time comes from its own bits, and one that doesn't exist is undecoded.
   Writing out dates, text, BCD identifiers, flags and raw bytes is only tested.
 - Every record gets one row, in order, with its own storage number, tariff, subunit and function, and

@@ -87,6 +87,14 @@ pub fn signed(bytes: [u8]) -> Number {
   Number { coefficient: number.coefficient.sub(Integer.from_int(1).shl(8 * bytes.size)) }
 }
 
+// Whether only the sign bit is set.
+pub fn is_lowest_signed(bytes: [u8]) -> Bool {
+  claim result == (2 * twos_complement(bytes) == -pow256(bytes.size))
+
+  proof sign_bit_alone_is_half(bytes)
+  bytes.last() == 0x80 and bytes[..bytes.size - 1].all(byte => byte == 0)
+}
+
 // Binary-coded decimal, where a highest digit of F is a minus sign. Returns none for any other
 // digit above 9, which is how a meter shows that it has no value.
 pub fn signed_bcd(bytes: [u8]) -> Number? {
@@ -202,6 +210,13 @@ proof fn highest_bit_is_sign(bytes: [u8]) {
     == (bytes.last() is some(highest) and highest >= 0x80)
 
   if bytes.size > 1 { highest_bit_is_sign(bytes[1..]) }
+}
+
+proof fn sign_bit_alone_is_half(bytes: [u8]) {
+  claim (2 * little_endian(bytes) == pow256(bytes.size))
+    == (bytes.last() == 0x80 and every n in 0..bytes.size - 1 { bytes[n] == 0 })
+
+  if bytes.size > 1 { sign_bit_alone_is_half(bytes[1..]) }
 }
 
 // Each way of finishing `real` keeps the value mantissa × 2^power.

@@ -28,6 +28,7 @@ pub data Reading { period: Period, quantity: Text, value: Value, unit: Text }
 
 pub table BadData | message: Str {
   no_data         | "the record has no data"
+  marked_invalid  | "the meter marks the value as invalid"
   bad_digit       | "a BCD digit is above 9"
   not_finite      | "the real isn't a finite number"
   bad_date        | "not a valid date or time"
@@ -154,6 +155,7 @@ fn read_number(record: Record) -> Number fails BadData {
 
   data = record.data
   match record.encoding {
+    :integer if number.is_lowest_signed(data) => fail :marked_invalid
     :integer => number.signed(data)
     :real => number.real(data.load_le32(0)) else fail :not_finite
     :bcd => number.signed_bcd(data) else fail :bad_digit
