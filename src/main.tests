@@ -233,6 +233,34 @@ test "the marker's bytes are a value if they have no sign, or are BCD or a real"
   ]))
 }
 
+const wrong_encoding = ",,,this encoding isn't supported for the quantity"
+
+test "text is a value only under an identifier or a plain-text unit" with scenarios {
+  with_tool(() => expect_exported("", [
+    ("0D 03 03 52 52 45", wrong_encoding),
+    ("0D 03 03 33 32 31", wrong_encoding),
+    ("0D 6E 01 35", wrong_encoding),
+    ("0D 7A 01 35", wrong_encoding),
+    ("0D 78 03 33 32 31", "fabrication number,123,,"),
+    ("0D FD 11 02 42 34", "customer,4B,,"),
+    ("0D 7C 04 6D 6F 6F 72 02 42 34", "named by the meter,4B,room,"),
+  ]))
+}
+
+test "a user's code takes no text, and neither it nor a meter's unit takes the marker"
+    with scenarios {
+  with_tool(() => {
+    write_file("units.csv", "code,quantity,unit,exponent\nFB 02,reactive energy,kVARh,0\n")
+    expect_exported("-u units.csv", [
+      ("02 FB 02 00 80", marked_invalid),
+      ("0D FB 02 03 52 52 45", wrong_encoding),
+      ("02 FB 02 39 30", "reactive energy,12345,kVARh,"),
+      ("02 7C 02 6C 6D 00 80", marked_invalid),
+      ("02 FB 03 00 80", ",,,unknown unit code FB 03"),
+    ])
+  })
+}
+
 test "an explanation also covers the lines that give no readings" with scenarios {
   with_tool(() => {
     result = run_command("-f explain", input: "E5\n69\n{documented}")
