@@ -216,7 +216,8 @@ fn Planned.with_reading(self, row: Expected) -> Expected {
     }
   }
 
-  (value, is_summer_time) = @data.value(code.kind, exponent)
+  allows_text = code.kind == "identifier" or @unit_code() is (:primary, 0x7c)
+  (value, is_summer_time) = @data.value(code.kind, exponent, allows_text)
   Expected {
     ..row,
     status: "decoded",
@@ -252,7 +253,7 @@ fn known_extension(number: u8) -> reference.Extension {
 }
 
 // The value as it's written, and whether it's in summer time.
-fn Data.value(self, kind: Str, exponent: Int) -> (Text, Bool) {
+fn Data.value(self, kind: Str, exponent: Int, allows_text: Bool) -> (Text, Bool) {
   if @bytes().is_empty() { fail Undecoded { note: "the record has no data" } }
   text = match (kind, self) {
     ("amount", :binary(n, width)) => {
@@ -279,7 +280,7 @@ fn Data.value(self, kind: Str, exponent: Int) -> (Text, Bool) {
     ("identifier", :decimal(n, digits, mark)) if digits is not :negative_six =>
       bcd_magnitude(sent_digits(n, digits, mark)).zero_pad(2 * digits.size)
     ("amount" | "count", :real(bits)) => real_by_hand(bits, exponent)
-    ("amount" | "count" | "identifier", :text(letters)) if exponent == 0 => latin_1(letters)
+    (_, :text(letters)) if allows_text and exponent == 0 => latin_1(letters)
     ("flags", :binary(_, _)) => "0x{hex.spaced(@bytes().reversed()).replace(" ", "")}"
     ("date", :binary(n, :two)) => date(field(n, 0, 16), century: 0)
     ("date_time", :binary(n, :four)) =>

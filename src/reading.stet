@@ -55,6 +55,16 @@ pub fn decode(record: Record, known: UnitTable) -> Outcome {
       and chain.modifiers.all(byte => vif.applies_to(base.kind, byte % 128))
       and has_value(record, base.kind, vif.total_exponent(base, chain.modifiers)))
 
+  // Unless the meter names the unit itself, whatever has a unit, is measured or counted, or has a
+  // user's code is a number.
+  claim if result is :decoded(reading)
+      and reading.value is not :number(_)
+      and chain.code != vif.plain_text_code {
+    reading.unit.is_empty()
+      and units.standard(chain.code) is some(built_in)
+      and built_in.kind is not :amount | :count
+  }
+
   // Whatever the code, a number from a binary integer is above the lowest that its width can hold.
   claim if result is :decoded(reading)
       and reading.value is :number(amount)
@@ -185,7 +195,8 @@ spec fn has_value(record: Record, kind: Kind, exponent: Int) -> Bool {
   data = record.data
   is_fixed_integer = record.encoding is :integer and record.data_length.is_empty()
   data.size > 0 and match kind {
-    :amount | :count | :identifier if record.encoding is :text => exponent == 0
+    _ if record.encoding is :text =>
+      (kind is :identifier or record.vif is 0x7c | 0xfc) and exponent == 0
     :amount | :count => has_number(record, kind)
     :identifier => record.encoding is :integer
       or (record.encoding is :bcd | :positive_bcd and number.is_bcd(data))

@@ -218,6 +218,14 @@ test "every extension is shown rightly, on each kind of value and in each encodi
   }
 }
 
+test "every extension is shown rightly on a plain-text unit, in each encoding" {
+  for number in u8(0)..0x80 {
+    expect_outputs(each_encoding.map(data => {
+      Planned { code: :plain_text, modifiers: [:any(number)], unit_text: ['C'], data }
+    }))
+  }
+}
+
 test "a frame full of the shortest records shows all 120" {
   expect_outputs(List.filled(120, Planned { code: :any(:primary, 0x06), data: :absent }))
 }

@@ -13,6 +13,9 @@ pub type UnitTable { pub readonly added: Map<Code, Definition> }
       and code != Code { page: :fd, number: 0x7d }
   }
 
+  // A user's code is always for a signed number.
+  claim every _, definition in @added { definition.kind is :amount }
+
 pub fn UnitTable.standard() -> UnitTable { UnitTable { added: Map() } }
 
 pub fn UnitTable.define(self, code: Code) -> Definition? {
