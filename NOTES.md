@@ -8,8 +8,6 @@
 - Should any signature other than 00 00 be refused? Only security modes 1 to 15 are taken as
   encrypted, since older meters send values such as FF FF with plain records. Records that were
   encrypted under a higher mode would sometimes give false readings.
-- Should text be undecoded where a number is expected? It's shown as sent if it needs no scaling, so
-  `0D 03 03 52 52 45` is a decoded energy of "ERR" Wh.
 - Should a plain-text unit that's sent before its VIFEs be read, as in `02 FC 03 48 52 25 74 …`? Some
   meters do that, and all their readings are refused. An option could say which order a meter uses,
   and would also lift the limit of 31 characters below.
@@ -22,8 +20,8 @@
 4. Scaling never loses a digit: I get exactly the meter's number times its power of ten.
 5. No record goes missing, and no byte is read as part of the wrong record.
 6. My own unit table can add codes, but can't change what a standard code means.
-7. A measured quantity's value is never the meter's marker for "invalid". Every other number is
-   decoded.
+7. A measured quantity's value is always a number, and never the meter's marker for "invalid". Every
+   other number is decoded.
 
 ## Other rules
 - Intact acknowledgements, requests and commands from the master are skipped without complaint.
@@ -41,6 +39,8 @@
 - Wherever a binary integer is read with a sign, the lowest of its width is the marker for "invalid",
   and its record is undecoded. That includes a user's codes and plain-text units. Identifiers,
   counters, flags, BCD and reals have no such marker.
+- Text is a value only under an identifier, or with a plain-text unit that isn't scaled. Under any
+  other code, a user's included, it's undecoded, even if it's all digits.
 - A record with an unknown code or extension, or an error extension, has that as its note, whatever
   its data.
 - Additive corrections and the extensions for the date or duration of an event are undecoded.

@@ -44,8 +44,8 @@ spreadsheet mustn't drop leading zeros or round long numbers.
 
 Write the code as the "unknown unit code" note shows it. The value is the meter's number times ten to
 the exponent, which may be from -30 to 30, and extensions apply as usual. The number is read with a
-sign, so a table can't add a date, flags or an unsigned counter. It can't list a code twice, or one
-that's built in or manufacturer-specific.
+sign, so a table can't add a date, text, flags or an unsigned counter. It can't list a code twice, or
+one that's built in or manufacturer-specific.
 
 ## What's proved
 
@@ -87,6 +87,9 @@ written from. They take the claims of Stet's own libraries as given.
   digit in its place.
 - The lowest signed integer of any width, which means "invalid", is never a reading. Every other
   integer is still a number. The wording of an undecoded record's note is only tested.
+- A reading that has a unit, is measured or counted, or has a user's code is a number, unless its unit
+  is in plain text. Text is a value only there and under an identifier. Which built-in codes are
+  identifiers, and which have a sign, is only tested.
 - Each field of a date or time comes from its own bits, and one that doesn't exist is undecoded.
   Writing out dates, text, BCD identifiers, flags and raw bytes is only tested.
 - Every record gets one row, in order, with its own storage number, tariff, subunit and function, and

@@ -141,9 +141,11 @@ fn read_value(record: Record, meaning: vif.Meaning) -> Value fails BadData {
   data = record.data
   if data.is_empty() { fail :no_data }
   is_fixed_integer = record.encoding is :integer and record.data_length.is_empty()
+  allows_text = meaning.kind is :identifier or not record.unit_text.is_empty()
   match (meaning.kind, record.encoding) {
     // Text can't be scaled, so it would stand beside the wrong unit.
-    (:amount | :count | :identifier, :text) if meaning.exponent == 0 => :text(read_text(data))
+    (:amount | :identifier, :text) if allows_text and meaning.exponent == 0 =>
+      :text(read_text(data))
     (:count | :identifier, :integer) => :number(number.unsigned(data).scaled(meaning.exponent))
     (:amount | :count, _) => :number(read_number(record).scaled(meaning.exponent))
     (:identifier, :bcd | :positive_bcd) => {
@@ -195,7 +197,7 @@ spec fn has_value(record: Record, kind: Kind, exponent: Int) -> Bool {
   data = record.data
   is_fixed_integer = record.encoding is :integer and record.data_length.is_empty()
   data.size > 0 and match kind {
-    _ if record.encoding is :text =>
+    :amount | :identifier if record.encoding is :text =>
       (kind is :identifier or record.vif is 0x7c | 0xfc) and exponent == 0
     :amount | :count => has_number(record, kind)
     :identifier => record.encoding is :integer

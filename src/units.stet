@@ -36,6 +36,9 @@ pub data Definition {
 }
 
 pub fn standard(code: Code) -> Definition? {
+  // Only an amount has a unit.
+  claim if result is some(definition) { definition.kind is :amount or definition.unit.is_empty() }
+
   n = Int(code.number)
   match code.page {
     :primary => primary(n)

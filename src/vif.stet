@@ -91,6 +91,7 @@ pub fn modify(base: Definition, modifiers: [u8]) -> Meaning fails Unknown {
 
   claim succeeds == modifiers.all(byte => applies_to(base.kind, byte % 128))
   claim if succeeds { is_named(result.quantity, result.unit, base, modifiers) }
+  claim if succeeds and base.kind is not :amount | :count { result.unit == base.unit }
   claim if succeeds {
     result.exponent == total_exponent(base, modifiers)
       and -90 <= result.exponent <= 60
