@@ -111,6 +111,49 @@ test "each encoding is named" {
   expect meanings("0D 78 02 32 34")[2] == "length: text of 2 characters"
 }
 
+test "summer time is noted beside a time's data, and not in its heading" {
+  sample = answer("04 6D 1E 8A 41 37 06 6D 45 1E 0A 41 37 00 04 6D 1E 0A 61 31 04 06 00 00 00 80")
+  expect explained(sample) == """
+    stdin:1: telegram of 47 bytes
+      long frame
+          0  68                 start
+          1  29 29              length 41, sent twice
+          3  68                 start
+          4  08                 control: a meter's answer
+          5  05                 address 5
+          6  72                 CI: variable data, lowest byte first
+      header
+          7  17 58 85 06        meter 06855817
+         11  2D 2C              manufacturer KAM
+         13  08                 version 8
+         14  04                 medium: heat (outlet)
+         15  2A                 access number 42
+         16  00                 status: ok
+         17  00 00              signature: names no encryption
+      record 1: current date and time, 2026-07-01T10:30 (instantaneous, storage 0, tariff 0, subunit 0)
+         19  04                 DIF: 32-bit integer; instantaneous; storage bit 0 = 0
+         20  6D                 VIF: date and time
+         21  1E 8A 41 37        data: 2026-07-01T10:30 (summer time)
+      record 2: current date and time, 2026-07-01T10:30:05 (instantaneous, storage 0, tariff 0, subunit 0)
+         25  06                 DIF: 48-bit integer; instantaneous; storage bit 0 = 0
+         26  6D                 VIF: date and time
+         27  45 1E 0A 41 37 00  data: 2026-07-01T10:30:05 (summer time)
+      record 3: current date and time, 2027-01-01T10:30 (instantaneous, storage 0, tariff 0, subunit 0)
+         33  04                 DIF: 32-bit integer; instantaneous; storage bit 0 = 0
+         34  6D                 VIF: date and time
+         35  1E 0A 61 31        data: 2027-01-01T10:30
+      record 4: UNDECODED, the meter marks the value as invalid (instantaneous, storage 0, tariff 0, subunit 0)
+         39  04                 DIF: 32-bit integer; instantaneous; storage bit 0 = 0
+         40  06                 VIF: energy, in 10^3 Wh
+         41  00 00 00 80        data, not decoded
+      end of frame
+         45  A6                 checksum, correct
+         46  16                 stop
+
+
+    """
+}
+
 test "a refusal points at the byte that's wrong or missing" {
   expect explained("68 04 04 68 08 05 70 FF 7D 16") == """
     stdin:1: refused, so it has no readings
