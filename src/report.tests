@@ -136,8 +136,9 @@ fn expect_explanation(output: Str, expected: [Expected]) {
     lines = sections[n].lines()
     expect lines[0] == heading
     meanings = lines[1..].filter_map(line => line.slice(28, line.size))
+    remark = if row.note is some(note) { " ({note})" } else { "" }
     expect meanings.first_where(meaning => meaning.starts_with("data:"))
-      == if row.status == "decoded" { some("data: {reading}".trim_end()) } else { none }
+      == if row.status == "decoded" { some("data: {reading}".trim_end() + remark) } else { none }
 
     // A record with an unknown code has no byte that's given a unit or a scale.
     if cell(row.note).contains("unknown") or cell(row.note).starts_with("manufacturer") {
