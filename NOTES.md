@@ -50,6 +50,8 @@
 - Trailing zeros show the meter's resolution. A real is written exactly, as in 21.299999237060546875.
 - A qualifier is part of the quantity's name, as in "energy (negative contributions only)".
 - Without century bits, years run from 1981 to 2080. Times are the meter's own, with no zone.
+- Summer time is in a row's note, and on the explanation's data line, as in
+  `data: 2026-07-01T10:30 (summer time)`.
 - BCD identifiers keep their leading zeros, flags are in hexadecimal, and control characters and
   backslashes in a meter's text are written as in `\x1B`.
 - Telegrams aren't joined. If more records follow in the next one, the last row's note says so.

@@ -159,7 +159,10 @@ table describe_modifier(modifier: vif.Modifier) -> Text {
 fn data_steps(record: Record, outcome: Outcome) -> List<Step> {
   meaning = match outcome {
     :undecoded(_) => "data, not decoded"
-    :decoded(found) => "data: {found.value} {found.unit}"
+    :decoded(found) => {
+      shown = "data: {found.value} {found.unit}"
+      if found.value.note() is some(note) { "{shown.trim_end()} ({note})" } else { shown }
+    }
   }
 
   [

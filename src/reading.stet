@@ -22,6 +22,11 @@ pub Value is Shown {
   }
 }
 
+// What every output says beside the value.
+pub fn Value.note(self) -> Text? {
+  if self is :date_time(moment) and moment.is_summer_time { "summer time" } else { none }
+}
+
 pub type Period = current | saved | future
 
 pub data Reading { period: Period, quantity: Text, value: Value, unit: Text }

@@ -60,7 +60,7 @@ fn row_for(number: Int, entry: Entry) -> Row {
       row.quantity = reading.quantity
       row.value = reading.value.text()
       if not reading.unit.is_empty() { row.unit = reading.unit }
-      if reading.value is :date_time(moment) and moment.is_summer_time { row.note = "summer time" }
+      row.note = reading.value.note()
     }
   }
 
