@@ -1,16 +1,7 @@
 # Notes
 
 ## Open questions
-- The text of EN 13757-3 wasn't at hand, and nor was a meter. The code tables follow the well-known
-  M-Bus documentation from memory. Can someone compare them with the standard before the first bill?
-- Should a last DIFE of 00 mark a register number, as in newer editions? It adds nothing, as for
-  older meters, so `84 00 06 …` is current, even if a newer meter means a saved register 0.
-- Should any signature other than 00 00 be refused? Only security modes 1 to 15 are taken as
-  encrypted, since older meters send values such as FF FF with plain records. Records that were
-  encrypted under a higher mode would sometimes give false readings.
-- Should a plain-text unit that's sent before its VIFEs be read, as in `02 FC 03 48 52 25 74 …`? Some
-  meters do that, and all their readings are refused. An option could say which order a meter uses,
-  and would also lift the limit of 31 characters below.
+None.
 
 ## Rules that must always hold
 1. Last year's total never passes for today's: every bit of a record's storage number, tariff and
@@ -24,16 +15,21 @@
    other number is decoded.
 
 ## Other rules
+- The code tables stay as they are, following the well-known M-Bus documentation from memory.
+  README.md has to say that they haven't been compared with the standard's text.
 - Intact acknowledgements, requests and commands from the master are skipped without complaint.
 - Any other frame that isn't a meter's plain answer with CI 72 is refused, and so is a line with
   anything after the stop byte. Offsets in messages count from 0, and lines and columns from 1.
+- Only security modes 1 to 15 count as encrypted. Records under any other signature, such as FF FF,
+  are read as plain.
 - Lines end in LF or CR LF. A line with more text after a lone CR is refused, even if that's in a
   comment, since it could hide further telegrams.
 - A record whose length can't be known refuses its whole telegram: a reserved DIF or length code, or
   more than ten extensions in a chain.
-- A plain-text unit is expected after the VIFEs, and a telegram that has it before them is refused.
-  So that the two can be told apart, a unit after VIFEs must have 1 to 31 characters, and no control
-  character but NUL. Any other refuses the telegram too.
+- A last DIFE of 00 adds nothing, so a record such as `84 00 06 …` can be current.
+- A plain-text unit is expected after the VIFEs. A telegram that has it before them is refused, and
+  there's no option to read it. So that the two can be told apart, a unit after VIFEs must have 1 to
+  31 characters, and no control character but NUL. Any other refuses the telegram too.
 - A record with no usable value is undecoded too: no data, a BCD digit above 9, an infinity or NaN, an
   invalid or recurring date, or an error extension. A highest BCD digit of F is a minus sign.
 - Wherever a binary integer is read with a sign, the lowest of its width is the marker for "invalid",

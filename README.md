@@ -103,7 +103,7 @@ are checked at run time.
 
 - **The built-in unit codes and media.** Every code is compared with a second table, and so is every
   extension. Both tables are from memory, as are the claims, so they would share a misremembered
-  code. Nothing has been tried against the standard's text or a real meter: see NOTES.md.
+  code. They haven't been compared with the standard's text, or tried against a real meter.
 - **The four output formats.** A separate model writes records, and works out their rows. Its
   generated records, and every unit code and extension with each kind of encoding, are compared with
   the table, the CSV, the JSON and the explanation's headings and values. The explanation's other

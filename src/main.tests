@@ -261,6 +261,19 @@ test "a user's code takes no text, and neither it nor a meter's unit takes the m
   })
 }
 
+test "a last DIFE of 00 can be current, and the signature FF FF isn't encryption" with scenarios {
+  with_tool(() => {
+    input = framed("08 05 72 17 58 85 06 2D 2C 08 04 2A 00 FF FF 84 00 06 E7 91 00 00")
+    expect run_command("-f csv", input) == CommandResult {
+      stdout: """
+        source,meter,manufacturer,medium,meter_status,record,status,period,storage,tariff,subunit,function,quantity,value,unit,note,raw
+        stdin:1,06855817,KAM,heat (outlet),ok,1,decoded,current,0,0,0,instantaneous,energy,37351000,Wh,,84 00 06 E7 91 00 00
+
+        """,
+    }
+  })
+}
+
 test "an explanation also covers the lines that give no readings" with scenarios {
   with_tool(() => {
     result = run_command("-f explain", input: "E5\n69\n{documented}")
