@@ -86,10 +86,10 @@ written from. They take the claims of Stet's own libraries as given.
   times its unit code's and all of its extensions' powers of ten. A row has that number with every
   digit in its place.
 - The lowest signed integer of any width, which means "invalid", is never a reading. Every other
-  integer is still a number. The wording of an undecoded record's note is only tested.
-- A reading that has a unit, is measured or counted, or has a user's code is a number, unless its unit
-  is in plain text. Text is a value only there and under an identifier. Which built-in codes are
-  identifiers, and which have a sign, is only tested.
+  signed integer is still a number. What a record's note says is only tested.
+- A reading that has a unit, is measured or counted, or has a user's code is a number, unless its
+  unit is in plain text. A meter's text is a value only there and under an identifier. Which
+  built-in codes are identifiers, and which have a sign, is only tested.
 - Each field of a date or time comes from its own bits, and one that doesn't exist is undecoded.
   Writing out dates, text, BCD identifiers, flags and raw bytes is only tested.
 - Every record gets one row, in order, with its own storage number, tariff, subunit and function, and
@@ -106,8 +106,8 @@ are checked at run time.
   code. They haven't been compared with the standard's text, or tried against a real meter.
 - **The four output formats.** A separate model writes records, and works out their rows. Its
   generated records, and every unit code and extension with each kind of encoding, are compared with
-  the table, the CSV, the JSON and the explanation's headings and values. The explanation's other
-  lines have examples. A script runs 400,000 records through each format.
+  the table, the CSV, the JSON and the explanation's headings, values and notes. The explanation's
+  other lines have examples. A script runs 400,000 records through each format.
 - **The command.** Generated captures with damaged lines check which meter each reading stands under,
   the complaints and the exit code. The header's fields, reading a unit table and the options have
   examples.
