@@ -12,7 +12,7 @@ None.
 5. No record goes missing, and no byte is read as part of the wrong record.
 6. My own unit table can add codes, but can't change what a standard code means.
 7. A measured quantity's value is always a number, and never the meter's marker for "invalid". Every
-   other number is decoded.
+   other number that's sent for it is decoded, if its code and extensions are known.
 
 ## Other rules
 - The code tables stay as they are, following the well-known M-Bus documentation from memory.
