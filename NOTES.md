@@ -1,7 +1,9 @@
 # Notes
 
 ## Open questions
-None.
+- Should summer time count when a billing period looks for a day's latest time? For now it doesn't:
+  times are compared as the meter's clock shows them. So on the night that the clocks go back, 02:50
+  in summer time counts as later than 02:10 after it, and that day's total can be up to an hour old.
 
 ## Rules that must always hold
 1. Last year's total never passes for today's: every bit of a record's storage number, tariff and
@@ -13,6 +15,10 @@ None.
 6. My own unit table can add codes, but can't change what a standard code means.
 7. A measured quantity's value is always a number, and never the meter's marker for "invalid". Every
    other number that's sent for it is decoded, if its code and extensions are known.
+8. A consumption is exactly one meter's own total for the last day minus its own total for the first.
+   It's never guessed, rounded or negative.
+9. A billing period's rows don't depend on the order of the files or telegrams, or on a telegram being
+   there twice.
 
 ## Other rules
 - The code tables stay as they are, following the well-known M-Bus documentation from memory.
@@ -42,8 +48,9 @@ None.
 - Additive corrections and the extensions for the date or duration of an event are undecoded.
 - An undecoded record keeps its storage number, tariff and subunit, but has no period, since an
   unknown extension might change it.
-- Units are the standard's own, in ASCII, and are never converted, so 37,351 kWh may show in Wh.
-- Trailing zeros show the meter's resolution. A real is written exactly, as in 21.299999237060546875.
+- Units are the standard's own, in ASCII. A reading's is never converted, so 37,351 kWh may show in Wh.
+- A reading's trailing zeros show the meter's resolution. A real is written exactly, as in
+  21.299999237060546875.
 - A qualifier is part of the quantity's name, as in "energy (negative contributions only)".
 - Without century bits, years run from 1981 to 2080. Times are the meter's own, with no zone.
 - Summer time is in a row's note, and on the explanation's data line, as in
@@ -51,8 +58,14 @@ None.
 - BCD identifiers keep their leading zeros, flags are in hexadecimal, and control characters and
   backslashes in a meter's text are written as in `\x1B`.
 - Telegrams aren't joined. If more records follow in the next one, the last row's note says so.
-- Only one unit table is used: if `--units` is given twice, the last one.
+- If `--units`, `--from` or `--to` is given twice, the last one is used.
 - A user's code 6F takes no extensions, since with its extension bit it's the escape EF.
 - Idle fillers aren't records, and only the explanation shows them.
 - In CSV, text that a spreadsheet would run as a formula gets a `'` in front. In JSON, values are
   strings, and a field with nothing to say is left out.
+- In a billing period, a record still counts if its extensions only scale it or say "no error". A
+  date that doesn't count, such as an invalid one, neither dates a total nor contradicts another date.
+- Seconds count in a total's time, and a time without them is at second 0.
+- Totals are compared after they're converted, so 33.3 MWh agrees with 33,300 kWh. A total may be
+  negative, and is then used like any other.
+- A meter's version and bus address play no part in telling meters apart.
