@@ -12,6 +12,34 @@ pub fn Number.scaled(self, exponent: Int) -> Number {
   Number { coefficient: @coefficient, exponent: @exponent + exponent }
 }
 
+// The same value, with just the places after the point that it needs. Simplified numbers are `==`
+// if their values are.
+pub fn Number.simplified(self) -> Number {
+  var exponent = min(@exponent, 0)
+  var coefficient = @coefficient_for(exponent)
+  while exponent < 0 {
+    tenth = coefficient.div_rem_truncated(Integer.from_int(10)) else panic("ten isn't zero")
+    if not tenth.remainder.is_zero() { break }
+    coefficient = tenth.quotient
+    exponent += 1
+  }
+
+  Number { coefficient, exponent }
+}
+
+pub fn Number.minus(self, other: Number) -> Number {
+  exponent = min(@exponent, other.exponent)
+  Number { coefficient: @coefficient_for(exponent).sub(other.coefficient_for(exponent)), exponent }
+}
+
+// The coefficient that gives the same value with a lower exponent.
+fn Number.coefficient_for(self, exponent: Int) -> Integer {
+  proved require exponent <= @exponent
+
+  zeros = Size.of(i128(@exponent) - exponent) else panic("a meter's exponents are small")
+  @coefficient.mul(Integer.from_int(10).pow(zeros))
+}
+
 // Trailing zeros are kept, since they show the meter's resolution.
 pub Number is Shown {
   fn text(self) -> Text {

@@ -15,6 +15,30 @@ test "scaling moves the point, and keeps every digit" {
   expect written(Int.min_value(), -9) == "-9223372036.854775808"
 }
 
+fn exact(coefficient: Int, exponent: Int) -> Number {
+  Number { coefficient: Integer.from_int(coefficient), exponent }
+}
+
+test "a simplified number has no trailing zeros after its point" {
+  expect exact(1200, -2).simplified().text() == "12"
+  expect exact(-1250, -3).simplified().text() == "-1.25"
+  expect exact(1200, -1).simplified().text() == "120"
+  expect exact(105, -4).simplified().text() == "0.0105"
+  expect exact(0, each(-3, 0, 3)).simplified().text() == "0"
+}
+
+test "equal values are simplified to the same number" (coefficient: i32, exponent: i8) {
+  expect exact(coefficient, exponent).simplified()
+    == exact(Int(coefficient) * 1000, Int(exponent) - 3).simplified()
+}
+
+test "subtraction keeps every digit of both numbers" {
+  expect exact(53, 0).minus(exact(4225, -2)).text() == "10.75"
+  expect exact(1, -1).minus(exact(3, 2)).text() == "-299.9"
+  expect exact(1, 30).minus(exact(1, -30)).text() == "{"9".repeat(30)}.{"9".repeat(30)}"
+  expect exact(Int.max_value(), 0).minus(exact(Int.min_value(), 0)).text() == "{u64.max_value()}"
+}
+
 test "integers are two's complement" (n: Int) {
   bytes = u64.wrap(n).le_bytes()
   expect signed(bytes).text() == "{n}"
