@@ -17,3 +17,9 @@ pub fn framed(body: Str) -> Text {
 pub fn answer(records: Str) -> Text {
   framed("08 05 72 17 58 85 06 2D 2C 08 04 2A 00 00 00 {records}")
 }
+
+// An answer from a meter of KAM's, with these records.
+pub fn answer_from(id: Int, records: Str, medium: u8 = 0x04, status: u8 = 0) -> Text {
+  id_bytes = hex.spaced(hex.parse(id.zero_pad(8)).reversed())
+  framed("08 05 72 {id_bytes} 2D 2C 08 {hex.pair(medium)} 2A {hex.pair(status)} 00 00 {records}")
+}
