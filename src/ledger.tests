@@ -1,0 +1,71 @@
+import time { Date }
+import ./hex
+import ./samples { answer_from, framed }
+import ./unit_table { UnitTable }
+
+fn ledger_of(lines: [Text]) -> Ledger {
+  var ledger = Ledger(BillingPeriod {
+    from: Date { year: 2025, month: 12, day: 31 },
+    to: Date { year: 2026, month: 12, day: 31 },
+  })
+
+  for line in lines {
+    bytes = hex.parse(line)
+    ledger.add(telegram.decode(bytes, UnitTable.standard()))
+  }
+
+  ledger
+}
+
+fn outcomes(lines: [Text]) -> List<Text> {
+  ledger_of(lines).rows().map(row => match row.balance.outcome {
+    :consumed(amount) => "{amount}"
+    :unknown(problem) => "{problem}"
+  })
+}
+
+const start = "41 06 0A 42 6C 3F 3C"  // 10 kWh on 2025-12-31
+const end = "41 06 19 42 6C 5F 3C"    // 25 kWh on 2026-12-31
+
+test "a meter's telegrams are brought together, whatever their version and address" {
+  later = framed("08 09 72 01 00 00 00 2D 2C 07 04 2B 00 00 00 {end}")
+  expect outcomes([later, answer_from(1, start)]) == ["15"]
+}
+
+test "a total never comes from a meter with another number, manufacturer or medium" {
+  other = each(
+    answer_from(2, end),
+    framed("08 05 72 01 00 00 00 A7 32 08 04 2A 00 00 00 {end}"),
+    answer_from(1, end, medium: 0x0c),
+  )
+
+  expect outcomes([answer_from(1, start), other]).sorted()
+    == ["no total for 2025-12-31", "no total for 2026-12-31"]
+}
+
+test "meters are sorted as text by number, then manufacturer, then medium" {
+  rows = ledger_of([
+    answer_from(10, "", medium: 0x0a),
+    framed("08 05 72 09 00 00 00 A7 32 08 0A 2A 00 00 00"),
+    answer_from(9, "", medium: 0x04),
+    answer_from(9, "", medium: 0x0a),
+  ]).rows()
+
+  expect rows.map(row => "{row.meter.id} {row.meter.manufacturer} {row.meter.medium}") == [
+    "00000009 KAM cooling (outlet)",
+    "00000009 KAM heat (outlet)",
+    "00000009 LUG cooling (outlet)",
+    "00000010 KAM cooling (outlet)",
+  ]
+}
+
+test "any status but ok marks its own meter, even in a telegram with no total" {
+  status = u8(1) << each(0..8)
+  lines = [answer_from(1, "", status: status), answer_from(1, start), answer_from(2, start)]
+  expect ledger_of(lines).rows().map(row => row.has_bad_status) == [true, false]
+}
+
+test "other days' totals and repeated ones aren't kept" {
+  lines = [answer_from(1, start), answer_from(1, "01 06 0C 02 6C 4F 36 {start}")]
+  expect ledger_of(lines).accounts.values().map(account => account.totals.size) == [1]
+}
