@@ -1,0 +1,86 @@
+// A billing period's rows as a table, CSV or JSON.
+import csv
+import json { Json }
+import unicode
+import ./consumption { BillingPeriod }
+import ./ledger { Row }
+import ./report { Format }
+import ./rows { cell }
+
+// A row as it's written. An empty field is none.
+data Line is Json {
+  meter: Text,
+  manufacturer: Text,
+  medium: Text,
+  from: Text,
+  to: Text,
+  start: Text?,
+  end: Text?,
+  consumption: Text?,
+  unit: Text?,
+  note: Text?,
+}
+
+const headings: List<Text> = [
+  "meter", "manufacturer", "medium", "from", "to", "start", "end", "consumption", "unit", "note",
+]
+
+const alignments: List<unicode.Align> = [:left, :left, :left, :left, :left, :right, :right, :right]
+
+pub fn render(rows: [Row], period: BillingPeriod, format: Format) -> Text {
+  lines = rows.map(row => line_for(row, period))
+  match format {
+    :table => unicode.format_table([headings] + lines.map(line => cells(line)), alignments)
+    :csv => as_csv(lines)
+    :json => lines.map(line => "{json.encode(line)}\n").join("")
+    :explain => panic("the options refuse to explain a billing period")
+  }
+}
+
+fn as_csv(lines: [Line]) -> Text {
+  var sheet = csv.Writer.for_people(',', line_ending: :lf)
+  sheet.write_row(headings)
+  for line in lines { sheet.write_row(cells(line)) }
+  sheet.take_text()
+}
+
+fn line_for(row: Row, period: BillingPeriod) -> Line {
+  balance = row.balance
+  var line = Line {
+    meter: row.meter.id,
+    manufacturer: row.meter.manufacturer,
+    medium: row.meter.medium,
+    from: period.from.text(),
+    to: period.to.text(),
+    start: balance.start?.number.text(),
+    end: balance.end?.number.text(),
+    consumption: none,
+    unit: balance.start?.unit else balance.end?.unit,
+    note: none,
+  }
+
+  match balance.outcome {
+    :unknown(problem) => line.note = problem.text()
+    :consumed(amount) => {
+      line.consumption = amount.text()
+      if row.has_bad_status { line.note = "check the meter's status" }
+    }
+  }
+
+  line
+}
+
+fn cells(line: Line) -> List<Text> {
+  [
+    line.meter,
+    line.manufacturer,
+    line.medium,
+    line.from,
+    line.to,
+    cell(line.start),
+    cell(line.end),
+    cell(line.consumption),
+    cell(line.unit),
+    cell(line.note),
+  ]
+}
