@@ -5,7 +5,11 @@ import cli
 import io
 import printf
 import system
-import ./report { Format }
+import time { Date }
+import ./consumption { BillingPeriod }
+import ./ledger { Ledger }
+import ./report { Format, Report }
+import ./statement
 import ./unit_table { UnitTable }
 
 // Decodes wired M-Bus telegrams, written in hexadecimal with one on each line. With no FILE, it
@@ -14,7 +18,13 @@ data Options {
   files: List<cli.FileOrDash>,
   format: Format = :table,  // how to show the readings
   units: cli.File?,         // a CSV file of further unit codes: code,quantity,unit,exponent
+  from: Date?,              // with --to, show each meter's consumption from this day (YYYY-MM-DD)
+  to: Date?,                // the billing period's last day
 }
+  where (from is none) == (to is none), "--from and --to are needed together",
+    from is not some(first) or to is not some(last) or first < last,
+    "--from must be earlier than --to",
+    from is none or format is not :explain, "a billing period has no explanation"
 
 Options is cli.Cli {
   files as "FILE", format as "-f --format", units as "-u --units"
@@ -38,13 +48,13 @@ fn load_units(file: cli.File?) -> UnitTable fails UnusableTable {
 }
 
 // Prints a report for each line, carrying on after one that's refused, and returns the exit code.
-fn decode_capture(file: cli.File?, format: Format, known: UnitTable) -> u8 {
+fn decode_capture(file: cli.File?, handle: fn(Str, [u8]) -> Report) -> u8 {
   name = if file is some(named) { printf.replace_control_chars(named.text()) } else { "stdin" }
   var exit_code = u8(0), line_number = 0, has_telegram = false
   io.reader_or_stdin(file?.path()).each_line(line => {
     line_number += 1
     source = "{name}:{line_number}"
-    outcome = report.for_line(source, line, format, known)
+    outcome = handle(source, line)
     has_telegram = has_telegram or outcome.is_telegram
     io.with_stdout(add => add(outcome.output))
     if outcome.problem is some(problem) {
@@ -57,19 +67,51 @@ fn decode_capture(file: cli.File?, format: Format, known: UnitTable) -> u8 {
   if has_telegram { exit_code } else { complain(exit_refused, "{name}: no telegram from a meter") }
 }
 
-fn main() -> u8 {
-  options = cli.read<Options>("mbus") catch e { return cli.report(e) }
-  known = load_units(options.units) catch e { return complain(exit_unusable, e.message) }
+fn decode_captures(files: [cli.FileOrDash], handle: fn(Str, [u8]) -> Report) -> u8 {
+  if files.is_empty() { return decode_capture(none, handle) }
+
+  var exit_code = u8(0)
+  for file in files {
+    exit_code = max(exit_code, decode_capture(file.file(), handle))
+  }
+
+  exit_code
+}
+
+fn show_readings(options: Options, known: UnitTable) -> u8 {
   io.with_stdout(add => add(report.heading(options.format))) catch e {
     return complain(exit_unusable, "{e}")
   }
 
-  if options.files.is_empty() { return decode_capture(none, options.format, known) }
+  decode_captures(options.files, (source, line) => {
+    report.for_line(source, line, options.format, known)
+  })
+}
 
-  var exit_code = u8(0)
-  for file in options.files {
-    exit_code = max(exit_code, decode_capture(file.file(), options.format, known))
+fn show_consumption(options: Options, period: BillingPeriod, known: UnitTable) -> u8 {
+  var ledger = Ledger(period)
+  var exit_code = decode_captures(options.files, (source, line) => {
+    report.for_billing(source, line, known, edit ledger)
+  })
+
+  rows = ledger.rows()
+  io.with_stdout(add => add(statement.render(rows, period, options.format))) catch e {
+    return complain(exit_unusable, "{e}")
+  }
+
+  for row in rows {
+    if row.balance.outcome is :unknown(problem) {
+      meter = "meter {row.meter.id}, {row.meter.manufacturer}, {row.meter.medium}"
+      exit_code = max(exit_code, complain(exit_refused, "{meter}: no consumption: {problem}"))
+    }
   }
 
   exit_code
+}
+
+fn main() -> u8 {
+  options = cli.read<Options>("mbus") catch e { return cli.report(e) }
+  known = load_units(options.units) catch e { return complain(exit_unusable, e.message) }
+  (some(from), some(to)) = (options.from, options.to) else return show_readings(options, known)
+  show_consumption(options, BillingPeriod { from, to }, known)
 }

@@ -3,8 +3,9 @@ import ./explain
 import ./exports
 import ./frame
 import ./hex
+import ./ledger { Ledger }
 import ./listing
-import ./telegram
+import ./telegram { Telegram }
 import ./unit_table { UnitTable }
 
 pub type Format = table | csv | json | explain
@@ -42,24 +43,41 @@ pub fn for_line(source: Str, line: [u8], format: Format, known: UnitTable) -> Re
       }
   }
 
-  bytes = hex.parse(line) catch problem { return Report { problem: "{problem}" } }
-  if bytes.is_empty() { return Report { is_telegram: false } }
-  if telegram.other_traffic(bytes) is some(traffic) {
-    output = if format is :explain { "{source}: skipped {traffic}\n\n" } else { "" }
-    return Report { output, is_telegram: false }
-  }
-
-  decoded = telegram.decode(bytes, known) catch refusal {
-    output = if format is :explain { explain.render_refusal(source, bytes, refusal) } else { "" }
-    return Report { output, problem: "offset {refusal.offset}: {refusal.reason}" }
-  }
-
-  output = match format {
+  read_line(source, line, known, is_explained: format is :explain, decoded => match format {
     :table => listing.render(source, decoded)
     :csv => exports.as_csv(source, decoded)
     :json => exports.as_json(source, decoded)
     :explain => explain.render(source, decoded, known)
+  })
+}
+
+// Adds the line's telegram to the ledger, in place of showing its readings.
+pub fn for_billing(source: Str, line: [u8], known: UnitTable, edit ledger: Ledger) -> Report {
+  read_line(source, line, known, is_explained: false, decoded => {
+    ledger.add(decoded)
+    ""
+  })
+}
+
+// If the line is a telegram that can be decoded, `handle` gives its output.
+fn read_line(
+  source: Str,
+  line: [u8],
+  known: UnitTable,
+  is_explained: Bool,
+  handle: fn(Telegram) -> Text,
+) -> Report {
+  bytes = hex.parse(line) catch problem { return Report { problem: "{problem}" } }
+  if bytes.is_empty() { return Report { is_telegram: false } }
+  if telegram.other_traffic(bytes) is some(traffic) {
+    output = if is_explained { "{source}: skipped {traffic}\n\n" } else { "" }
+    return Report { output, is_telegram: false }
   }
 
-  Report { output }
+  decoded = telegram.decode(bytes, known) catch refusal {
+    output = if is_explained { explain.render_refusal(source, bytes, refusal) } else { "" }
+    return Report { output, problem: "offset {refusal.offset}: {refusal.reason}" }
+  }
+
+  Report { output: handle(decoded) }
 }
