@@ -1,6 +1,7 @@
 // These tests run the real main on a simulated machine.
 import csv
 import server/scenarios { CommandResult, run_command, start_command, write_file }
+import ./billing_model { Code, Sender, Sent, Slot, Steps, When }
 import ./hex
 import ./samples { answer, documented, framed }
 
@@ -554,4 +555,44 @@ test "a billing period covers the files that can be used" with scenarios {
         """,
     }
   })
+}
+
+// The rows are the model's, and stay so if the telegrams come backward, some twice, in two files.
+fn expect_billed(capture: [Sent]) {
+  expected = billing_model.expected_rows(capture)
+  unbilled = expected.filter(row => row[7].is_empty())
+  lines = capture.map(sent => sent.line())
+  with_tool(() => {
+    result = run_command("-f csv {year}", input: lines.join("\n"))
+    expect csv.rows(result.stdout, ',')[1..] == expected
+    expect result.exit_code == if unbilled.is_empty() { 0 } else { 1 }
+    expect result.stderr.lines().map(line => Text(line))
+      == unbilled.map(row => "mbus: meter {row[0]}, KAM, {row[2]}: no consumption: {row[9]}")
+
+    write_file("late.hex", lines[lines.size / 2..].reversed().join("\n"))
+    write_file("early.hex", lines[..lines.size / 2 + 1].reversed().join("\n"))
+    expect run_command("-f csv {year} late.hex early.hex") == result
+  })
+}
+
+type Telegrams = List<Sent> where 1 <= it.size <= 8
+
+test "any capture's consumption is the model's" (capture: Telegrams) with scenarios {
+  expect_billed(capture)
+}
+
+// Few generated captures give one meter a total on both days, so this one begins with those.
+test "further telegrams change a consumption as they do the model's" (
+  sender: Sender,
+  code: Code,
+  start: Steps,
+  end: Steps,
+  others: Telegrams,
+) with scenarios {
+  both_days = [
+    Slot { storage: 1, code, steps: start, when: When { day: :first, hour: none }, flaw: none },
+    Slot { storage: 0, code, steps: end, when: When { day: :last, hour: 1 }, flaw: none },
+  ]
+
+  expect_billed([Sent { sender, has_low_power: false, slots: both_days }] + others)
 }

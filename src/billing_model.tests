@@ -1,0 +1,142 @@
+// A plain model of a billing period, written from the ticket's words. It plans telegrams from a few
+// values of each thing, so that they often meet, and works out the rows without decoding anything.
+import ./hex
+import ./samples { answer_from }
+
+pub table Day | iso: Str     | bytes: Str {
+  first       | "2025-12-31" | "3F 3C"
+  last        | "2026-12-31" | "5F 3C"
+  day_after   | "2027-01-01" | "61 31"
+}
+
+// One step of a code is worth this many thousandths of its unit.
+pub table Code   | bytes: Str | is_volume: Bool | unit: Str | thousandths: Int {
+  kilowatt_hours | "06"       | false           | "kWh"     | 1000
+  tenths_of_kwh  | "05"       | false           | "kWh"     | 100
+  scaled_mwh     | "FB 81 73" | false           | "kWh"     | 1000
+  megajoules     | "0E"       | false           | "GJ"      | 1
+  liters         | "13"       | true            | "m3"      | 1
+}
+
+// The rows of these are in this order.
+pub table Sender | id: Int | medium: u8 | medium_name: Str {
+  heat           | 1       | 0x04       | "heat (outlet)"
+  water          | 1       | 0x07       | "water"
+  neighbor       | 2       | 0x04       | "heat (outlet)"
+}
+
+pub type Storage = Int where 0 <= it <= 2
+pub type Hour = Int where 0 <= it <= 2
+pub type Steps = Int where -1 <= it <= 10
+
+// With no hour, it's a date alone.
+pub data When { day: Day, hour: Hour? }
+
+// A total and a date with one storage number. A flaw may spoil either.
+pub data Slot { storage: Storage, code: Code, steps: Steps, when: When, flaw: Flaw? }
+pub type Flaw = no_date | maximum_total | date_in_tariff
+
+pub type Slots = List<Slot> where it.size <= 4
+pub data Sent { sender: Sender, has_low_power: Bool, slots: Slots }
+
+pub fn Sent.line(self) -> Text {
+  records = @slots.map(slot => slot_records(slot)).join(" ")
+  answer_from(@sender.id, records, @sender.medium, if @has_low_power { 4 } else { 0 })
+}
+
+fn slot_records(slot: Slot) -> Text {
+  function = if slot.flaw is some(:maximum_total) { 0x10 } else { 0 }
+  total =
+    "{prefix(0x01 + function, slot.storage, 0)} {slot.code.bytes} {hex.pair(u8.wrap(slot.steps))}"
+  if slot.flaw is some(:no_date) { return total }
+
+  tariff = if slot.flaw is some(:date_in_tariff) { 1 } else { 0 }
+  hour = slot.when.hour
+    else return "{total} {prefix(0x02, slot.storage, tariff)} 6C {slot.when.day.bytes}"
+  "{total} {prefix(0x04, slot.storage, tariff)} 6D 00 0{hour} {slot.when.day.bytes}"
+}
+
+// A DIF and one DIFE.
+fn prefix(dif: Int, storage: Int, tariff: Int) -> Text {
+  hex.spaced([u8(0x80 + 0x40 * (storage % 2) + dif), u8(0x10 * tariff + storage / 2)])
+}
+
+data Found { thousandths: Int, unit: Text, hour: Int, is_saved: Bool }
+
+// The totals that are used for a day.
+fn used(own: [Sent], day: Day) -> List<Found> {
+  var found = List<Found>()
+  for sent in own {
+    for slot in sent.slots {
+      if slot.flaw is some(:maximum_total) { continue }
+      if slot.code.is_volume != (sent.sender is :water) { continue }
+      dates = sent.slots.filter(other => {
+        other.storage == slot.storage and other.flaw is not some(:no_date | :date_in_tariff)
+      })
+
+      if dates.is_empty() or dates.any(other => other.when.day != day) { continue }
+      var hour = 0
+      for other in dates { hour = max(hour, other.when.hour else 0) }
+      thousandths = slot.steps * slot.code.thousandths
+      found.push(Found { thousandths, unit: slot.code.unit, hour, is_saved: slot.storage > 0 })
+    }
+  }
+
+  if found.any(total => total.is_saved) { return found.filter(total => total.is_saved) }
+  found.filter(total => found.all(other => other.hour <= total.hour))
+}
+
+fn complaint(totals: [Found], day: Day) -> Text? {
+  if totals.is_empty() { return "no total for {day.iso}" }
+  if totals.all(
+    total => total.thousandths == totals[0].thousandths and total.unit == totals[0].unit
+  ) {
+    return none
+  }
+
+  "totals for {day.iso} disagree"
+}
+
+fn written(thousandths: Int) -> Text {
+  var text = "{thousandths.abs() / 1000}.{(thousandths.abs() % 1000).zero_pad(3)}"
+  while text.ends_with("0") { _ = text.pop() }
+  "{if thousandths < 0 { "-" } else { "" }}{text.trim_suffix(".")}"
+}
+
+// The start, end, consumption, unit and note.
+fn figures(own: [Sent]) -> List<Text> {
+  (starts, ends) = (used(own, :first), used(own, :last))
+  match (complaint(starts, :first), complaint(ends, :last)) {
+    (some(note), some(_)) => return ["", "", "", "", note]
+    (some(note), none) => return ["", written(ends[0].thousandths), "", ends[0].unit, note]
+    (none, some(note)) => return [written(starts[0].thousandths), "", "", starts[0].unit, note]
+    (none, none) => {}
+  }
+
+  (start, end, unit) = (starts[0].thousandths, ends[0].thousandths, starts[0].unit)
+  if ends[0].unit != unit { return ["", "", "", "", "the units differ"] }
+  if end < start {
+    return [written(start), written(end), "", unit, "the total went down"]
+  }
+
+  note = if own.any(sent => sent.has_low_power) { "check the meter's status" } else { "" }
+  [written(start), written(end), written(end - start), unit, note]
+}
+
+pub fn expected_rows(capture: [Sent]) -> List<List<Text>> {
+  var rows = List<List<Text>>()
+  for sender in Sender.all {
+    own = capture.filter(sent => sent.sender == sender)
+    if own.is_empty() { continue }
+    meter: List<Text> = [
+      sender.id.zero_pad(8),
+      "KAM",
+      sender.medium_name,
+      "2025-12-31",
+      "2026-12-31",
+    ]
+    rows.push(meter + figures(own))
+  }
+
+  rows
+}
