@@ -25,6 +25,42 @@ pub type Outcome = consumed(Number) | unknown(Problem)
 pub data Balance { start: Amount?, end: Amount?, outcome: Outcome }
 
 pub fn balance(totals: [Total], period: BillingPeriod) -> Balance {
+  // A consumption is the last day's total minus the first day's, and is never negative.
+  claim if result.outcome is :consumed(used) {
+    (result.start, result.end) is (some(start), some(end))
+      and is_total_for(start, period.from, totals)
+      and is_total_for(end, period.to, totals)
+      and start.unit == end.unit
+      and used.is_difference(end.number, start.number)
+      and used.coefficient.value() >= 0
+  }
+
+  // Nothing is guessed: a figure that's shown was sent for that very day.
+  claim if result.start is some(start) { was_sent(start, period.from, totals) }
+  claim if result.end is some(end) { was_sent(end, period.to, totals) }
+
+  // If both days have a total, nothing else stands in the way.
+  claim every start: Amount, end: Amount {
+    if is_total_for(start, period.from, totals) and is_total_for(end, period.to, totals) {
+      is_balance_between(result, start, end)
+    }
+  }
+
+  // Otherwise the first day's problem comes first, and the other day's total is still shown.
+  claim every problem: Problem {
+    if is_problem_for(problem, period.from, totals) {
+      result.outcome == :unknown(problem)
+        and result.start is none
+        and every end: Amount { (result.end == end) == is_total_for(end, period.to, totals) }
+    }
+  }
+
+  claim every start: Amount, problem: Problem {
+    if is_total_for(start, period.from, totals) and is_problem_for(problem, period.to, totals) {
+      result.outcome == :unknown(problem) and result.start == start and result.end is none
+    }
+  }
+
   (first, last) = (total_for(period.from, totals), total_for(period.to, totals))
   match (first, last) {
     (:found(start), :found(end)) => between(start, end)
@@ -35,12 +71,16 @@ pub fn balance(totals: [Total], period: BillingPeriod) -> Balance {
 }
 
 fn between(start: Amount, end: Amount) -> Balance {
+  claim is_balance_between(result, start, end)
+
   if start.unit != end.unit {
     return Balance { start: none, end: none, outcome: :unknown(:units_differ) }
   }
 
-  difference = end.number.minus(start.number).simplified()
-  if difference.coefficient.negative {
+  exact = end.number.minus(start.number)
+  difference = exact.simplified()
+  proof number.simplifying_keeps_difference(difference, exact, end.number, start.number)
+  if difference.coefficient.sign() < 0 {
     return Balance { start, end, outcome: :unknown(:went_down) }
   }
 
@@ -50,6 +90,11 @@ fn between(start: Amount, end: Amount) -> Balance {
 type DayTotal = found(Amount) | unknown(Problem)
 
 fn total_for(day: Date, totals: [Total]) -> DayTotal {
+  claim match result {
+    :found(amount) => is_total_for(amount, day, totals)
+    :unknown(problem) => is_problem_for(problem, day, totals)
+  }
+
   of_day = totals.filter(total => total.stamp.day == day)
   best = of_day.max_by(total => rank(total)) else return :unknown(:no_total(day))
   agree = of_day.all(total => rank(total) != rank(best) or total.amount == best.amount)
@@ -60,4 +105,51 @@ fn total_for(day: Date, totals: [Total]) -> DayTotal {
 // above every current one.
 fn rank(total: Total) -> (Bool, Int) {
   if total.is_saved { (true, 0) } else { (false, total.stamp.second) }
+}
+
+spec fn was_sent(amount: Amount, day: Date, totals: [Total]) -> Bool {
+  any total in totals { total.amount == amount and total.stamp.day == day }
+}
+
+// A day's saved totals are used, or if it has none, its latest current ones.
+spec fn is_used(total: Total, day: Date, totals: [Total]) -> Bool {
+  total.stamp.day == day
+    and (total.is_saved or every other in totals {
+      if other.stamp.day == day {
+        not other.is_saved and other.stamp.second <= total.stamp.second
+      }
+    })
+}
+
+spec fn is_total_for(amount: Amount, day: Date, totals: [Total]) -> Bool {
+  (any total in totals { is_used(total, day, totals) }) and every total in totals {
+    if is_used(total, day, totals) { total.amount == amount }
+  }
+}
+
+spec fn is_problem_for(problem: Problem, day: Date, totals: [Total]) -> Bool {
+  match problem {
+    :no_total(named) => named == day and every total in totals { total.stamp.day != day }
+    :disagreement(named) => named == day and any a in totals, b in totals {
+      is_used(a, day, totals) and is_used(b, day, totals) and a.amount != b.amount
+    }
+    :units_differ | :went_down => false
+  }
+}
+
+spec fn is_balance_between(balance: Balance, start: Amount, end: Amount) -> Bool {
+  if start.unit != end.unit {
+    return (balance.start, balance.end, balance.outcome) is (none, none, :unknown(:units_differ))
+  }
+
+  balance.start == start
+    and balance.end == end
+    and if end.number.is_below(start.number) {
+      balance.outcome is :unknown(:went_down)
+    } else {
+      balance.outcome is :consumed(used)
+        and used.is_difference(end.number, start.number)
+        and used.is_simplest()
+        and used.coefficient.value() >= 0
+    }
 }

@@ -3,7 +3,7 @@
 import time { Date }
 
 pub data DateTime { date: Date, hour: Int, minute: Int, second: Int?, is_summer_time: Bool }
-  where 0 <= hour < 24 and 0 <= minute < 60
+  where 0 <= hour < 24 and 0 <= minute < 60 and 0 <= (second else 0) < 60
 
 // As in ISO 8601. Seconds are only written if the meter sent them.
 pub DateTime is Shown {
@@ -61,7 +61,7 @@ pub fn date_time(bytes: [u8]) -> DateTime? {
 }
 
 fn at_time(day: Date, clock: [u8], second: Int?, is_summer_time: Bool) -> DateTime? {
-  require clock.size == 2
+  require clock.size == 2, 0 <= (second else 0) < 60
 
   is_marked_invalid = clock[0] & 0x80 != 0
   (minute, hour) = (Int(clock[0] & 0x3f), Int(clock[1] & 0x1f))

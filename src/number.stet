@@ -15,9 +15,15 @@ pub fn Number.scaled(self, exponent: Int) -> Number {
 // The same value, with just the places after the point that it needs. Simplified numbers are `==`
 // if their values are.
 pub fn Number.simplified(self) -> Number {
+  claim result.is_simplest() and result.is_scaled_from(self, 0)
+
   var exponent = min(@exponent, 0)
   var coefficient = @coefficient_for(exponent)
+  spec lowest = exponent
   while exponent < 0 {
+    invariant lowest <= exponent <= 0
+    invariant coefficient.value() * big.power(10, exponent - lowest) == @in_steps_of(lowest)
+
     tenth = coefficient.div_rem_truncated(Integer.from_int(10)) else panic("ten isn't zero")
     if not tenth.remainder.is_zero() { break }
     coefficient = tenth.quotient
@@ -28,6 +34,8 @@ pub fn Number.simplified(self) -> Number {
 }
 
 pub fn Number.minus(self, other: Number) -> Number {
+  claim result.is_difference(self, other) and result.exponent == min(@exponent, other.exponent)
+
   exponent = min(@exponent, other.exponent)
   Number { coefficient: @coefficient_for(exponent).sub(other.coefficient_for(exponent)), exponent }
 }
@@ -35,6 +43,8 @@ pub fn Number.minus(self, other: Number) -> Number {
 // The coefficient that gives the same value with a lower exponent.
 fn Number.coefficient_for(self, exponent: Int) -> Integer {
   proved require exponent <= @exponent
+
+  claim result.value() == @in_steps_of(exponent)
 
   zeros = Size.of(i128(@exponent) - exponent) else panic("a meter's exponents are small")
   @coefficient.mul(Integer.from_int(10).pow(zeros))
@@ -92,6 +102,63 @@ spec fn digit_at(text: [u8], place: Int) -> u8 {
   point = text.find('.') else text.size
   index = if place >= 0 { point - 1 - place } else { point - place }
   if 0 <= index < text.size { text[index] } else { '0' }
+}
+
+// What the arithmetic means. Numbers are compared as whole multiples of a small enough power of
+// ten.
+
+spec fn Number.in_steps_of(self, exponent: Int) -> Int {
+  @coefficient.value() * big.power(10, @exponent - exponent)
+}
+
+// Whether this is exactly the other number times 10^power.
+pub spec fn Number.is_scaled_from(self, other: Number, power: Int) -> Bool {
+  step = min(@exponent, other.exponent + power)
+  @in_steps_of(step) == other.in_steps_of(step - power)
+}
+
+pub spec fn Number.is_difference(self, end: Number, start: Number) -> Bool {
+  step = min(@exponent, min(end.exponent, start.exponent))
+  @in_steps_of(step) == end.in_steps_of(step) - start.in_steps_of(step)
+}
+
+pub spec fn Number.is_below(self, other: Number) -> Bool {
+  step = min(@exponent, other.exponent)
+  @in_steps_of(step) < other.in_steps_of(step)
+}
+
+// Whether it's written with no trailing zero after the point.
+pub spec fn Number.is_simplest(self) -> Bool {
+  @exponent == 0 or (@exponent < 0 and @coefficient.value() % 10 != 0)
+}
+
+pub proof fn simplifying_keeps_difference(
+  simple: Number,
+  exact: Number,
+  end: Number,
+  start: Number,
+) {
+  require exact.is_difference(end, start), exact.exponent == min(end.exponent, start.exponent)
+  require simple.is_scaled_from(exact, 0)
+
+  claim simple.is_difference(end, start)
+  claim (simple.coefficient.value() < 0) == end.is_below(start)
+
+  step = min(simple.exponent, exact.exponent)
+  big.exponents_add(10, end.exponent - exact.exponent, exact.exponent - step)
+  big.exponents_add(10, start.exponent - exact.exponent, exact.exponent - step)
+  prove exact.coefficient.value()
+    == end.in_steps_of(exact.exponent) - start.in_steps_of(exact.exponent)
+  prove (simple.coefficient.value() < 0) == (simple.in_steps_of(step) < 0)
+  prove (exact.coefficient.value() < 0) == (exact.in_steps_of(step) < 0)
+}
+
+pub proof fn simplest_numbers_compare_by_value(a: Number, b: Number) {
+  require a.is_simplest(), b.is_simplest()
+
+  claim (a == b) == a.is_scaled_from(b, 0)
+
+  a.coefficient.equals_by_value(b.coefficient)
 }
 
 // All the encodings below are sent lowest byte first.
