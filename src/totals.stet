@@ -20,8 +20,26 @@ data Counted { storage: u64, reading: read Reading }
 
 // A total that can't be dated is left out.
 pub fn of(telegram: Telegram) -> List<Total> {
+  claim every total in result {
+    any entry in telegram.entries { is_total_in(total, entry, telegram) }
+  }
+
+  // None is overlooked.
+  claim every entry in telegram.entries, stamp: Stamp {
+    if is_billed(entry, telegram.header.medium)
+        and is_stamp_for(stamp, storage_of(entry), telegram.entries) {
+      any total in result { is_total_in(total, entry, telegram) }
+    }
+  }
+
   quantity = billed_quantity(telegram.header.medium)
   records = telegram.entries.filter_map(entry => counted(entry))
+  prove every stamp: Stamp, storage: u64 {
+    is_stamp_among(stamp, storage, records) == is_stamp_for(stamp, storage, telegram.entries)
+  } by {
+    only_counted_records_date(stamp, storage, telegram.entries, records)
+  }
+
   records.filter_map(record => total_in(record, quantity, records))
 }
 
@@ -31,20 +49,37 @@ table billed_quantity(medium: u8) -> Str {
 }
 
 fn counted(entry: Entry) -> Counted? {
+  claim (result is not none) == counts(entry)
+  claim if result is some(kept) { is_kept_from(kept, entry) }
+
   :record(record) = entry.item.content else return none
   :decoded(reading) = entry.outcome else return none
   register = dif.register(record.dif, record.difes)
   chain = vif.chain(record.vif, record.vifes)
-  counts = dif.function(record.dif) is :instantaneous
+  is_plain = dif.function(record.dif) is :instantaneous
     and register.tariff == 0
     and register.subunit == 0
     and units.standard(chain.code) is not none
     and chain.modifiers.all(byte => vif.modifier(byte & 0x7f) is some(:no_error | :scale(_)))
 
-  if counts { Counted { storage: register.storage, reading } } else { none }
+  if is_plain { Counted { storage: register.storage, reading } } else { none }
 }
 
 fn total_in(record: Counted, quantity: Str, records: [Counted]) -> Total? {
+  claim if result is some(total) {
+    record.reading.quantity == quantity
+      and record.reading.value is :number(sent)
+      and is_converted(total.amount, sent, record.reading.unit)
+      and is_stamp_among(total.stamp, record.storage, records)
+      and total.is_saved == (record.storage != 0)
+  }
+
+  claim if result is none
+      and record.reading.quantity == quantity
+      and record.reading.value is :number(_) {
+    every stamp: Stamp { not is_stamp_among(stamp, record.storage, records) }
+  }
+
   :number(number) = record.reading.value else return none
   if record.reading.quantity != quantity { return none }
   stamp = try stamp_for(record.storage, records)
@@ -53,6 +88,12 @@ fn total_in(record: Counted, quantity: Str, records: [Counted]) -> Total? {
 
 // The latest time that this storage number's records give, if they all name the same day.
 fn stamp_for(storage: u64, records: [Counted]) -> Stamp? {
+  claim if result is some(found) {
+    is_stamp_among(found, storage, records)
+  } else {
+    every stamp: Stamp { not is_stamp_among(stamp, storage, records) }
+  }
+
   stamps = records.filter_map(record => {
     if record.storage == storage { stamp_in(record.reading.value) } else { none }
   })
@@ -73,6 +114,8 @@ fn stamp_in(value: Value) -> Stamp? {
 }
 
 fn converted(number: Number, unit: Str) -> Amount {
+  claim is_converted(result, number, unit)
+
   (billed_unit, power) = conversion(unit)
   exponent = number.exponent.checked_add(power) else panic("a meter's exponents are small")
   Amount { number: Number { ..number, exponent }.simplified(), unit: billed_unit }
@@ -84,4 +127,105 @@ table conversion(unit: Str) -> (Str, Int) {
   "MWh" => ("kWh", 3)
   "J"   => ("GJ", -9)
   else  => (unit, 0)
+}
+
+// The extensions that are allowed say "no error" or scale the number. So none is a qualifier or a
+// divisor, or marks the future.
+spec fn counts(entry: Entry) -> Bool {
+  :record(record) = entry.item.content else return false
+  register = dif.register(record.dif, record.difes)
+  chain = vif.chain(record.vif, record.vifes)
+  entry.outcome is :decoded(_)
+    and record.dif / 16 % 4 == 0
+    and (register.tariff, register.subunit) is (0, 0)
+    and units.standard(chain.code) is not none
+    and every byte in chain.modifiers { byte % 128 is 0x00 | 0x70..=0x77 | 0x7d }
+}
+
+spec fn storage_of(entry: Entry) -> u64? {
+  :record(record) = entry.item.content else return none
+  dif.register(record.dif, record.difes).storage
+}
+
+spec fn is_billed(entry: Entry, medium: u8) -> Bool {
+  counts(entry)
+    and entry.outcome is :decoded(reading)
+    and reading.value is :number(_)
+    and reading.quantity == if medium is 0x06 | 0x07 | 0x15 | 0x16 { "volume" } else { "energy" }
+}
+
+// The day and the second that a record gives for a storage number.
+spec fn time_in(entry: Entry, storage: u64?) -> (Date, Int)? {
+  if not counts(entry) or storage_of(entry) != storage { return none }
+  :decoded(reading) = entry.outcome else return none
+  match reading.value {
+    :date(day) => (day, 0)
+    :date_time(at) => (at.date, (at.hour * 60 + at.minute) * 60 + (at.second else 0))
+    else => none
+  }
+}
+
+spec fn is_stamp_for(stamp: Stamp, storage: u64?, entries: [Entry]) -> Bool {
+  (any entry in entries { time_in(entry, storage) == (stamp.day, stamp.second) })
+    and every entry in entries {
+      if time_in(entry, storage) is some((day, second)) {
+        day == stamp.day and second <= stamp.second
+      }
+    }
+}
+
+spec fn is_converted(amount: Amount, number: Number, unit: Str) -> Bool {
+  amount.number.is_simplest() and match unit {
+    "Wh" => amount.unit == "kWh" and amount.number.is_scaled_from(number, -3)
+    "MWh" => amount.unit == "kWh" and amount.number.is_scaled_from(number, 3)
+    "J" => amount.unit == "GJ" and amount.number.is_scaled_from(number, -9)
+    else => amount.unit == unit and amount.number.is_scaled_from(number, 0)
+  }
+}
+
+spec fn is_total_in(total: Total, entry: Entry, telegram: Telegram) -> Bool {
+  is_billed(entry, telegram.header.medium)
+    and entry.outcome is :decoded(reading)
+    and reading.value is :number(sent)
+    and is_converted(total.amount, sent, reading.unit)
+    and is_stamp_for(total.stamp, storage_of(entry), telegram.entries)
+    and total.is_saved == (storage_of(entry) != 0)
+}
+
+// The same as `is_stamp_for`, once the records that count have been picked out.
+spec fn is_stamp_among(stamp: Stamp, storage: u64, records: [Counted]) -> Bool {
+  (any record in records {
+    record.storage == storage and stamp_in(record.reading.value) == stamp
+  })
+    and every record in records {
+      if record.storage == storage and stamp_in(record.reading.value) is some(other) {
+        other.day == stamp.day and other.second <= stamp.second
+      }
+    }
+}
+
+spec fn is_kept_from(record: Counted, entry: Entry) -> Bool {
+  counts(entry)
+    and record.storage == storage_of(entry)
+    and entry.outcome is :decoded(sent)
+    and record.reading == sent
+}
+
+proof fn only_counted_records_date(
+  stamp: Stamp,
+  storage: u64,
+  entries: [Entry],
+  records: [Counted],
+) {
+  require every record in records {
+    any entry in entries { is_kept_from(record, entry) }
+  }
+
+  require every entry in entries {
+    if counts(entry) {
+      any record in records { is_kept_from(record, entry) }
+    }
+  }
+
+  claim is_stamp_among(stamp, storage, records) == is_stamp_for(stamp, storage, entries)
 }
