@@ -17,6 +17,26 @@ pub type Ledger { pub readonly period: BillingPeriod, accounts: Map<Meter, Accou
 pub fn Ledger.new(period: BillingPeriod) -> Ledger { Ledger { period, accounts: Map() } }
 
 pub fn Ledger.add(edit self, telegram: Telegram) {
+  claim @period == old @period
+  claim every owner: Meter {
+    @accounts.has(owner) == ((old @accounts).has(owner) or owner.sent(telegram))
+  }
+
+  // The two days' totals go to the meter that sent them and to no other, and none is lost.
+  claim every owner: Meter, total: Total {
+    @holds(owner, total)
+      == ((old self).holds(owner, total)
+        or (owner.sent(telegram)
+          and totals.of(telegram).has(total)
+          and (total.stamp.day == @period.from or total.stamp.day == @period.to)))
+  }
+
+  claim every owner: Meter {
+    @has_bad_status(owner)
+      == ((old self).has_bad_status(owner)
+        or (owner.sent(telegram) and telegram.header.status != 0))
+  }
+
   sender = telegram.header
   meter = Meter {
     id: sender.id,
@@ -24,21 +44,44 @@ pub fn Ledger.add(edit self, telegram: Telegram) {
     medium: header.medium_name(sender.medium),
   }
 
+  kept = totals.of(telegram).filter(total => {
+    total.stamp.day == @period.from or total.stamp.day == @period.to
+  })
+
   edit account = @accounts.get_or_insert(meter, Account {})
   if sender.status != 0 { account.has_bad_status = true }
-  for total in totals.of(telegram) {
-    if total.stamp.day == @period.from or total.stamp.day == @period.to {
-      account.totals.add(total)
-    }
-  }
+  account.totals.extend(kept)
 }
 
 pub data Row { meter: Meter, balance: Balance, has_bad_status: Bool }
 
 pub fn Ledger.rows(self) -> List<Row> {
+  claim result.map(row => row.meter) == @accounts.keys().sorted()
+
+  // A row is worked out from its own meter's account alone.
+  claim every row in result {
+    @accounts.get(row.meter) is some(own)
+      and row.balance == consumption.balance(own.totals.keys(), @period)
+      and row.has_bad_status == own.has_bad_status
+  }
+
   @accounts.keys().sorted().map(meter => {
     account = @accounts[meter]
     balance = consumption.balance(account.totals.keys(), @period)
     Row { meter, balance, has_bad_status: account.has_bad_status }
   })
+}
+
+spec fn Meter.sent(self, telegram: Telegram) -> Bool {
+  @id == telegram.header.id
+    and @manufacturer == telegram.header.manufacturer
+    and @medium == header.medium_name(telegram.header.medium)
+}
+
+spec fn Ledger.holds(self, meter: Meter, total: Total) -> Bool {
+  @accounts.get(meter) is some(account) and account.totals.has(total)
+}
+
+spec fn Ledger.has_bad_status(self, meter: Meter) -> Bool {
+  @accounts.get(meter) is some(account) and account.has_bad_status
 }
