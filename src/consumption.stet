@@ -153,3 +153,24 @@ spec fn is_balance_between(balance: Balance, start: Amount, end: Amount) -> Bool
         and used.coefficient.value() >= 0
     }
 }
+
+pub proof fn order_and_repeats_are_ignored(a: [Total], b: [Total], period: BillingPeriod) {
+  require every total in a { b.has(total) }, every total in b { a.has(total) }
+
+  claim if balance(a, period) returns one and balance(b, period) returns other { one == other }
+
+  same_totals_settle_a_day_alike(a, b, period.from)
+  same_totals_settle_a_day_alike(a, b, period.to)
+}
+
+proof fn same_totals_settle_a_day_alike(a: [Total], b: [Total], day: Date) {
+  require every total in a { b.has(total) }, every total in b { a.has(total) }
+
+  claim total_for(day, a) == total_for(day, b)
+
+  prove every total: Total { is_used(total, day, a) == is_used(total, day, b) }
+  prove every amount: Amount { is_total_for(amount, day, a) == is_total_for(amount, day, b) }
+  prove every problem: Problem {
+    is_problem_for(problem, day, a) == is_problem_for(problem, day, b)
+  }
+}
