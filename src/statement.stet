@@ -4,8 +4,10 @@ import json { Json }
 import unicode
 import ./consumption { BillingPeriod }
 import ./ledger { Row }
+import ./number
 import ./report { Format }
 import ./rows { cell }
+import ./totals { Amount }
 
 // A row as it's written. An empty field is none.
 data Line is Json {
@@ -45,6 +47,18 @@ fn as_csv(lines: [Line]) -> Text {
 }
 
 fn line_for(row: Row, period: BillingPeriod) -> Line {
+  claim result.meter == row.meter.id
+    and result.manufacturer == row.meter.manufacturer
+    and result.medium == row.meter.medium
+  claim shows(result.start, row.balance.start)
+  claim shows(result.end, row.balance.end)
+  claim match row.balance.outcome {
+    :consumed(used) => result.consumption is some(figure)
+      and number.spells(figure, used)
+      and (result.note is not none) == row.has_bad_status
+    :unknown(problem) => result.consumption is none and result.note == problem.text()
+  }
+
   balance = row.balance
   var line = Line {
     meter: row.meter.id,
@@ -83,4 +97,9 @@ fn cells(line: Line) -> List<Text> {
     cell(line.unit),
     cell(line.note),
   ]
+}
+
+spec fn shows(field: Text?, amount: Amount?) -> Bool {
+  known = amount else return field is none
+  field is some(figure) and number.spells(figure, known.number)
 }
