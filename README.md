@@ -1,7 +1,8 @@
 # mbus
 
 Decodes wired M-Bus (EN 13757-3) heat meter telegrams into readings with units, for export or as a
-byte-by-byte explanation. Build it with `stet build -o tmp/mbus`, and run:
+byte-by-byte explanation, and works out each meter's consumption for a billing period. Build it with
+`stet build -o tmp/mbus`, and run:
 
     $ tmp/mbus examples/flat.hex
     examples/flat.hex:2: meter 06855817, KAM version 8, heat (outlet), status: ok
@@ -32,8 +33,43 @@ spreadsheet mustn't drop leading zeros or round long numbers.
 | Exit code | Meaning |
 |-|-|
 | 0 | Every telegram was read, though some records may be marked undecoded. |
-| 1 | A line was refused, or a file had no telegram. Standard error says where and why. The other lines are still decoded. |
+| 1 | A line was refused, a file had no telegram, or a meter's consumption couldn't be worked out. Standard error says where and why. The rest is still shown. |
 | 2 | An option or the unit table is wrong, or a file or the output can't be used. |
+
+## Consumption for a billing period
+
+    $ tmp/mbus --from 2025-12-31 --to 2026-12-31 examples/building.hex
+    meter     manufacturer  medium         from        to           start     end  consumption  unit  note
+    00412007  KAM           warm water     2025-12-31  2026-12-31  87.125  118.25       31.125  m3
+    06855817  KAM           heat (outlet)  2025-12-31  2026-12-31   33361   37102         3741  kWh
+    12345678  LUG           heat (outlet)  2025-12-31  2026-12-31   42.25      53        10.75  GJ    check the meter's status
+
+This reads all the captures, in any order, and prints a row for each meter as a table, CSV or JSON.
+Both days are needed, and `--from` must be the earlier. Telegrams with the same meter number,
+manufacturer and medium are one meter.
+
+A water meter's totals are its volumes, and any other's are its energies. Wh and MWh are given in
+kWh, and J in GJ, with no rounding. A total is dated by the dates in its own telegram that have its
+storage number, and isn't used if there are none, or they name different days. A total or a date
+only counts if it's decoded, instantaneous and not future, with tariff 0, subunit 0, a built-in
+code, and no qualifier or divisor.
+
+The start is the total for the `--from` day, and the end is that for the `--to` day. A day's saved
+totals are used, or if it has none, its current ones with the latest time. A row has the first of
+these notes that applies. All but the last leave the consumption empty, and give exit code 1 or more.
+
+| Note | Meaning |
+|-|-|
+| `no total for DAY`, `totals for DAY disagree` | That day has no total, or those used differ in value or unit. The `--from` day comes first. |
+| `the units differ` | The start and the end can't be subtracted, so neither is shown. |
+| `the total went down` | The end is below the start. |
+| `check the meter's status` | One of the meter's telegrams, of any day, has a status other than ok. |
+
+There are two limits:
+- **Another day's total is never taken, however near.** A meter that saves its total at 00:00 on
+  1 January has none saved for 31 December, so name the days that the meter uses.
+- **A reset between the two days can go unseen.** If the meter was reset or rolled over, and its
+  total has since reached the start again, the consumption is too low and no note says so.
 
 ## Further unit codes
 
@@ -96,6 +132,23 @@ written from. They take the claims of Stet's own libraries as given.
   its reading's period, quantity, value and unit. An undecoded record's row has no period, quantity,
   value or unit.
 
+**A billing period**
+- A telegram's totals are just its volumes or energies that count and can be dated, as described
+  above. Each has its own record's exact value in the converted unit, and the latest time that its
+  storage number's dates give. Which codes are energies, volumes and dates, and which media are
+  water, is only tested.
+- A telegram's totals for the two days, and its status, go to the meter that sent it and to no other.
+  Each meter gets one row, which is worked out from its own totals alone.
+- A start or an end that's shown was sent for that very day, and is the one that the rules above
+  choose. If both days have one in the same unit, and it didn't go down, the consumption is exactly
+  the end minus the start. Otherwise there's none, with the first reason that applies. It's never
+  negative.
+- A meter's start, end, consumption and reason don't depend on the order of its totals, or on one
+  being there twice.
+- A row has those three numbers with every digit in its place. Its days, its unit and the words of
+  its note are only tested. So is the command that joins these steps, by passing on every decoded
+  telegram and printing the rows.
+
 No index or sum in the decoder goes out of range. A few internal assumptions and the count of lines
 are checked at run time.
 
@@ -111,5 +164,8 @@ are checked at run time.
 - **The command.** Generated captures with damaged lines check which meter each reading stands under,
   the complaints and the exit code. The header's fields, reading a unit table and the options have
   examples.
+- **A billing period from end to end.** Generated captures are compared with a separate model's rows
+  in CSV, complaints and exit code, and are run again backward, in two files, with a telegram
+  repeated. The table and the JSON have examples. A script runs 5,000 meters through each format.
 
 M-Bus's one-byte checksum can't catch two changes that cancel out.
