@@ -167,10 +167,4 @@ proof fn same_totals_settle_a_day_alike(a: [Total], b: [Total], day: Date) {
   require every total in a { b.has(total) }, every total in b { a.has(total) }
 
   claim total_for(day, a) == total_for(day, b)
-
-  prove every total: Total { is_used(total, day, a) == is_used(total, day, b) }
-  prove every amount: Amount { is_total_for(amount, day, a) == is_total_for(amount, day, b) }
-  prove every problem: Problem {
-    is_problem_for(problem, day, a) == is_problem_for(problem, day, b)
-  }
 }

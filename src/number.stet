@@ -22,6 +22,8 @@ pub fn Number.simplified(self) -> Number {
   spec lowest = exponent
   while exponent < 0 {
     invariant lowest <= exponent <= 0
+
+    // Dropping a zero and raising the exponent keeps the value.
     invariant coefficient.value() * big.power(10, exponent - lowest) == @in_steps_of(lowest)
 
     tenth = coefficient.div_rem_truncated(Integer.from_int(10)) else panic("ten isn't zero")
@@ -149,8 +151,6 @@ pub proof fn simplifying_keeps_difference(
   big.exponents_add(10, start.exponent - exact.exponent, exact.exponent - step)
   prove exact.coefficient.value()
     == end.in_steps_of(exact.exponent) - start.in_steps_of(exact.exponent)
-  prove (simple.coefficient.value() < 0) == (simple.in_steps_of(step) < 0)
-  prove (exact.coefficient.value() < 0) == (exact.in_steps_of(step) < 0)
 }
 
 pub proof fn simplest_numbers_compare_by_value(a: Number, b: Number) {
