@@ -1,9 +1,11 @@
 # Notes
 
 ## Open questions
-- Should summer time count when a billing period looks for a day's latest time? For now it doesn't:
-  times are compared as the meter's clock shows them. So on the night that the clocks go back, 02:50
-  in summer time counts as later than 02:10 after it, and that day's total can be up to an hour old.
+- What should `--energy kWh` or `MWh` do with a number in GJ whose digits would never end? 1 GJ is
+  277.777... kWh, and eight in nine totals in GJ are like that. The ticket asks for every row to be
+  converted, but rules 4 and 8 forbid rounding. For now such a row stays in GJ, as it is without the
+  option, and standard error says so. The exit code doesn't change. `--energy GJ` converts every
+  row. To round instead, rule 8 would need an exception, and a number of places.
 
 ## Rules that must always hold
 1. Last year's total never passes for today's: every bit of a record's storage number, tariff and
@@ -19,6 +21,9 @@
    It's never guessed, rounded or negative.
 9. A billing period's rows don't depend on the order of the files or telegrams, or on a telegram being
    there twice.
+10. A row's unit is the unit of every number in it.
+11. Without `--energy`, no row is converted to a chosen unit: every answer is as it was before that
+    option existed.
 
 ## Other rules
 - The code tables stay as they are, following the well-known M-Bus documentation from memory.
@@ -58,7 +63,7 @@
 - BCD identifiers keep their leading zeros, flags are in hexadecimal, and control characters and
   backslashes in a meter's text are written as in `\x1B`.
 - Telegrams aren't joined. If more records follow in the next one, the last row's note says so.
-- If `--units`, `--from` or `--to` is given twice, the last one is used.
+- If `--units`, `--from`, `--to` or `--energy` is given twice, the last one is used.
 - A user's code 6F takes no extensions, since with its extension bit it's the escape EF.
 - Idle fillers aren't records, and only the explanation shows them.
 - In CSV, text that a spreadsheet would run as a formula gets a `'` in front. In JSON, values are
@@ -66,6 +71,11 @@
 - In a billing period, a record still counts if its extensions only scale it or say "no error". A
   date that doesn't count, such as an invalid one, neither dates a total nor contradicts another date.
 - Seconds count in a total's time, and a time without them is at second 0.
-- Totals are compared after they're converted, so 33.3 MWh agrees with 33,300 kWh. A total may be
-  negative, and is then used like any other.
+- Summer time plays no part in finding a day's latest time. Times are compared as the meter's clock
+  shows them, so on the night that the clocks go back, 02:50 in summer time is later than 02:10 after it.
+- Totals are compared once they're in kWh, GJ, Mcal or m3, so 33.3 MWh agrees with 33,300 kWh. A total
+  may be negative, and is then used like any other.
+- `--energy` converts a row only after its totals and its note are decided, and converts all of its
+  numbers or none. So a row stays in GJ if its start or its end can't be exact, even if its
+  consumption could, or it has none.
 - A meter's version and bus address play no part in telling meters apart.
