@@ -596,3 +596,22 @@ test "further telegrams change a consumption as they do the model's" (
 
   expect_billed([Sent { sender, has_low_power: false, slots: both_days }] + others)
 }
+
+test "summer time plays no part in finding a day's latest time" with scenarios {
+  // The clocks went back on 25 October 2026, so 02:10 came after 02:50 in summer time.
+  input = [
+    answer("41 06 01 42 6C 3F 3C 01 06 05 04 6D 32 82 59 3A"),
+    answer("01 06 06 04 6D 0A 02 59 3A"),
+  ].join("\n")
+
+  with_tool(() => {
+    expect run_command("", input).stdout.contains("2026-10-25T02:50        summer time")
+    expect run_command("-f csv --from 2025-12-31 --to 2026-10-25", input) == CommandResult {
+      stdout: """
+        meter,manufacturer,medium,from,to,start,end,consumption,unit,note
+        06855817,KAM,heat (outlet),2025-12-31,2026-10-25,1,5,4,kWh,
+
+        """,
+    }
+  })
+}
