@@ -23,6 +23,11 @@ pub type Outcome = consumed(Number) | unknown(Problem)
 
 // The start and the end are none if they aren't known, or their units differ.
 pub data Balance { start: Amount?, end: Amount?, outcome: Outcome }
+  where start is not some(first) or end is not some(last) or first.unit == last.unit,
+    outcome is :unknown(_) or (start is not none and end is not none)
+
+// The unit of all of its numbers, if it has any.
+pub fn Balance.unit(self) -> Str? { @start?.unit else @end?.unit }
 
 pub fn balance(totals: [Total], period: BillingPeriod) -> Balance {
   // A consumption is the last day's total minus the first day's, and is never negative.

@@ -42,6 +42,16 @@ pub fn Number.minus(self, other: Number) -> Number {
   Number { coefficient: @coefficient_for(exponent).sub(other.coefficient_for(exponent)), exponent }
 }
 
+// Returns none if the quotient would need more places than this number has.
+pub fn Number.times_fraction(self, numerator: Int, denominator: Int) -> Number? {
+  require denominator > 0
+
+  division = @coefficient.mul_int(numerator).div_rem_truncated(Integer.from_int(denominator))
+    else panic("the denominator isn't zero")
+  if not division.remainder.is_zero() { return none }
+  Number { coefficient: division.quotient, exponent: @exponent }
+}
+
 // The coefficient that gives the same value with a lower exponent.
 fn Number.coefficient_for(self, exponent: Int) -> Integer {
   proved require exponent <= @exponent

@@ -39,6 +39,13 @@ test "subtraction keeps every digit of both numbers" {
   expect exact(Int.max_value(), 0).minus(exact(Int.min_value(), 0)).text() == "{u64.max_value()}"
 }
 
+test "a fraction of a number is exact, or there's none" {
+  expect shown(exact(-18, -1).times_fraction(25, 9)) == "-5.0"
+  expect shown(exact(0, 0).times_fraction(25, 9)) == "0"
+  expect shown(exact(Int.max_value(), 0).times_fraction(1000, 1)) == "{Int.max_value()}000"
+  expect exact(each(-10, 1, 3, 10), 0).times_fraction(25, 9) is none
+}
+
 test "integers are two's complement" (n: Int) {
   bytes = u64.wrap(n).le_bytes()
   expect signed(bytes).text() == "{n}"

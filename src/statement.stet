@@ -69,7 +69,7 @@ fn line_for(row: Row, period: BillingPeriod) -> Line {
     start: balance.start?.number.text(),
     end: balance.end?.number.text(),
     consumption: none,
-    unit: balance.start?.unit else balance.end?.unit,
+    unit: balance.unit(),
     note: none,
   }
 
