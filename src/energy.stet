@@ -9,6 +9,15 @@ pub table Unit   | symbol: Str {
   gigajoules     | "GJ"
 }
 
+pub Unit is Shown {
+  fn text(self) -> Text { @symbol }
+}
+
+pub Unit is FromText {
+  misfit = "must be kWh, MWh or GJ"
+  fn read(text: Str) -> Unit? { Unit.all.first_where(unit => unit.symbol == text) }
+}
+
 // The number `numerator` / `denominator` × 10^`exponent`.
 data Factor { numerator: Int = 1, denominator: Int = 1, exponent: Int = 0 } where denominator > 0
 

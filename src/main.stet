@@ -7,7 +7,8 @@ import printf
 import system
 import time { Date }
 import ./consumption { BillingPeriod }
-import ./ledger { Ledger }
+import ./energy
+import ./ledger { Ledger, Meter, Row }
 import ./report { Format, Report }
 import ./statement
 import ./unit_table { UnitTable }
@@ -20,14 +21,16 @@ data Options {
   units: cli.File?,         // a CSV file of further unit codes: code,quantity,unit,exponent
   from: Date?,              // with --to, show each meter's consumption from this day (YYYY-MM-DD)
   to: Date?,                // the billing period's last day
+  energy: energy.Unit?,     // give the billing period's energies in kWh, MWh or GJ
 }
   where (from is none) == (to is none), "--from and --to are needed together",
     from is not some(first) or to is not some(last) or first < last,
     "--from must be earlier than --to",
-    from is none or format is not :explain, "a billing period has no explanation"
+    from is none or format is not :explain, "a billing period has no explanation",
+    energy is none or from is not none, "--energy needs --from and --to"
 
 Options is cli.Cli {
-  files as "FILE", format as "-f --format", units as "-u --units"
+  files as "FILE", format as "-f --format", units as "-u --units", energy as "--energy UNIT"
 }
 
 const exit_refused: u8 = 1
@@ -88,20 +91,39 @@ fn show_readings(options: Options, known: UnitTable) -> u8 {
   })
 }
 
+fn describe(meter: Meter) -> Text { "meter {meter.id}, {meter.manufacturer}, {meter.medium}" }
+
+// Nothing may be rounded, so a row that can't be converted exactly keeps its own unit. Returns a
+// warning for each of those.
+fn convert_energies(edit rows: List<Row>, unit: energy.Unit) -> List<Text> {
+  var warnings = List<Text>()
+  for edit row in rows {
+    if energy.convert(row.balance, unit) is some(converted) {
+      row.balance = converted
+    } else {
+      warnings.push("{describe(row.meter)}: not converted: it would have to be rounded in {unit}")
+    }
+  }
+
+  warnings
+}
+
 fn show_consumption(options: Options, period: BillingPeriod, known: UnitTable) -> u8 {
   var ledger = Ledger(period)
   var exit_code = decode_captures(options.files, (source, line) => {
     report.for_billing(source, line, known, edit ledger)
   })
 
-  rows = ledger.rows()
+  var rows = ledger.rows(), warnings = List<Text>()
+  if options.energy is some(unit) { warnings = convert_energies(edit rows, unit) }
   io.with_stdout(add => add(statement.render(rows, period, options.format))) catch e {
     return complain(exit_unusable, "{e}")
   }
 
+  for warning in warnings { _ = complain(0, warning) }
   for row in rows {
     if row.balance.outcome is :unknown(problem) {
-      meter = "meter {row.meter.id}, {row.meter.manufacturer}, {row.meter.medium}"
+      meter = describe(row.meter)
       exit_code = max(exit_code, complain(exit_refused, "{meter}: no consumption: {problem}"))
     }
   }
