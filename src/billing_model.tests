@@ -15,6 +15,7 @@ pub table Code   | bytes: Str | is_volume: Bool | unit: Str | thousandths: Int {
   tenths_of_kwh  | "05"       | false           | "kWh"     | 100
   scaled_mwh     | "FB 81 73" | false           | "kWh"     | 1000
   megajoules     | "0E"       | false           | "GJ"      | 1
+  tenths_of_mcal | "FB 0C"    | false           | "Mcal"    | 100
   liters         | "13"       | true            | "m3"      | 1
 }
 
@@ -97,33 +98,61 @@ fn complaint(totals: [Found], day: Day) -> Text? {
   "totals for {day.iso} disagree"
 }
 
-fn written(thousandths: Int) -> Text {
-  var text = "{thousandths.abs() / 1000}.{(thousandths.abs() % 1000).zero_pad(3)}"
+table joules(unit: Str) -> i128? {
+  "kWh"  => 3_600_000
+  "MWh"  => 3_600_000_000
+  "GJ"   => 1_000_000_000
+  "Mcal" => 1163 * 3600
+  else   => none
+}
+
+// Twelve places are more than any of the model's numbers needs, if its digits end at all.
+const trillion: i128 = 1_000_000_000_000
+
+fn written(trillionths: i128) -> Text {
+  size = max(trillionths, -trillionths)
+  var text = "{size / trillion}.{Int(size % trillion).zero_pad(12)}"
   while text.ends_with("0") { _ = text.pop() }
-  "{if thousandths < 0 { "-" } else { "" }}{text.trim_suffix(".")}"
+  "{if trillionths < 0 { "-" } else { "" }}{text.trim_suffix(".")}"
+}
+
+// The numbers and then their unit, which is the chosen one if they're energies and are exact in it.
+fn cells(thousandths: [Int?], unit: Str, energy: Str?) -> List<Text> {
+  var numbers = thousandths.map(cell => cell.map(n => i128(n) * trillion / 1000)), shown = unit
+  if energy is some(chosen)
+      and joules(unit) is some(from)
+      and joules(chosen) is some(to)
+      and numbers.all(cell => cell is not some(n) or n * from % to == 0) {
+    numbers = numbers.map(cell => cell.map(n => n * from / to))
+    shown = chosen
+  }
+
+  numbers.map(cell => cell.map(n => written(n)) else "") + [Text(shown)]
 }
 
 // The start, end, consumption, unit and note.
-fn figures(own: [Sent]) -> List<Text> {
+fn figures(own: [Sent], energy: Str?) -> List<Text> {
   (starts, ends) = (used(own, :first), used(own, :last))
   match (complaint(starts, :first), complaint(ends, :last)) {
     (some(note), some(_)) => return ["", "", "", "", note]
-    (some(note), none) => return ["", written(ends[0].thousandths), "", ends[0].unit, note]
-    (none, some(note)) => return [written(starts[0].thousandths), "", "", starts[0].unit, note]
+    (some(note), none) =>
+      return cells([none, ends[0].thousandths, none], ends[0].unit, energy) + [note]
+    (none, some(note)) =>
+      return cells([starts[0].thousandths, none, none], starts[0].unit, energy) + [note]
     (none, none) => {}
   }
 
   (start, end, unit) = (starts[0].thousandths, ends[0].thousandths, starts[0].unit)
   if ends[0].unit != unit { return ["", "", "", "", "the units differ"] }
   if end < start {
-    return [written(start), written(end), "", unit, "the total went down"]
+    return cells([start, end, none], unit, energy) + ["the total went down"]
   }
 
   note = if own.any(sent => sent.has_low_power) { "check the meter's status" } else { "" }
-  [written(start), written(end), written(end - start), unit, note]
+  cells([start, end, end - start], unit, energy) + [note]
 }
 
-pub fn expected_rows(capture: [Sent]) -> List<List<Text>> {
+pub fn expected_rows(capture: [Sent], energy: Str?) -> List<List<Text>> {
   var rows = List<List<Text>>()
   for sender in Sender.all {
     own = capture.filter(sent => sent.sender == sender)
@@ -135,7 +164,7 @@ pub fn expected_rows(capture: [Sent]) -> List<List<Text>> {
       "2025-12-31",
       "2026-12-31",
     ]
-    rows.push(meter + figures(own))
+    rows.push(meter + figures(own, energy))
   }
 
   rows

@@ -558,20 +558,31 @@ test "a billing period covers the files that can be used" with scenarios {
 }
 
 // The rows are the model's, and stay so if the telegrams come backward, some twice, in two files.
-fn expect_billed(capture: [Sent]) {
-  expected = billing_model.expected_rows(capture)
+fn expect_billed(capture: [Sent], chosen: Str? = none) {
+  expected = billing_model.expected_rows(capture, chosen)
+  var options = "-f csv {year}", warnings = List<Text>()
+  if chosen is some(unit) {
+    options.add(" --energy {unit}")
+    warnings = expected
+      .filter(row => row[8] != unit and row[8] != "m3" and row[8] != "")
+      .map(row => {
+        "mbus: meter {row[0]}, KAM, {row[2]}: not converted: it would have to be rounded in {unit}"
+      })
+  }
+
   unbilled = expected.filter(row => row[7].is_empty())
   lines = capture.map(sent => sent.line())
   with_tool(() => {
-    result = run_command("-f csv {year}", input: lines.join("\n"))
+    result = run_command(options, input: lines.join("\n"))
     expect csv.rows(result.stdout, ',')[1..] == expected
     expect result.exit_code == if unbilled.is_empty() { 0 } else { 1 }
     expect result.stderr.lines().map(line => Text(line))
-      == unbilled.map(row => "mbus: meter {row[0]}, KAM, {row[2]}: no consumption: {row[9]}")
+      == warnings
+        + unbilled.map(row => "mbus: meter {row[0]}, KAM, {row[2]}: no consumption: {row[9]}")
 
     write_file("late.hex", lines[lines.size / 2..].reversed().join("\n"))
     write_file("early.hex", lines[..lines.size / 2 + 1].reversed().join("\n"))
-    expect run_command("-f csv {year} late.hex early.hex") == result
+    expect run_command("{options} late.hex early.hex") == result
   })
 }
 
@@ -581,7 +592,16 @@ test "any capture's consumption is the model's" (capture: Telegrams) with scenar
   expect_billed(capture)
 }
 
-// Few generated captures give one meter a total on both days, so this one begins with those.
+// Few generated captures give one meter a total on both days, so some tests begin with those.
+fn both_days(sender: Sender, code: Code, start: Steps, end: Steps) -> Sent {
+  slots = [
+    Slot { storage: 1, code, steps: start, when: When { day: :first, hour: none }, flaw: none },
+    Slot { storage: 0, code, steps: end, when: When { day: :last, hour: 1 }, flaw: none },
+  ]
+
+  Sent { sender, has_low_power: false, slots }
+}
+
 test "further telegrams change a consumption as they do the model's" (
   sender: Sender,
   code: Code,
@@ -589,12 +609,23 @@ test "further telegrams change a consumption as they do the model's" (
   end: Steps,
   others: Telegrams,
 ) with scenarios {
-  both_days = [
-    Slot { storage: 1, code, steps: start, when: When { day: :first, hour: none }, flaw: none },
-    Slot { storage: 0, code, steps: end, when: When { day: :last, hour: 1 }, flaw: none },
-  ]
+  expect_billed([both_days(sender, code, start, end)] + others)
+}
 
-  expect_billed([Sent { sender, has_low_power: false, slots: both_days }] + others)
+test "any capture's energies are converted as the model's are" (
+  code: Code,
+  start: Steps,
+  end: Steps,
+  others: Telegrams,
+  unit: energy.Unit,
+) with scenarios {
+  expect_billed([both_days(:heat, code, start, end)] + others, unit.symbol)
+}
+
+// Of the totals in MJ, 9 is exact in kWh, and 3 and 10 aren't.
+test "every code is converted to every unit as in the model" with scenarios {
+  capture = [both_days(:heat, each(Code.all), each(0, 3), each(9, 10))]
+  expect_billed(capture, each("kWh", "MWh", "GJ"))
 }
 
 test "summer time plays no part in finding a day's latest time" with scenarios {

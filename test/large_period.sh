@@ -14,12 +14,13 @@ awk 'BEGIN {
 }' > capture
 
 expect_rows() {
-  "$PROGRAM" --format "$1" --from 2025-12-31 --to 2026-12-31 capture capture > out
+  "$PROGRAM" --format "$1" --from 2025-12-31 --to 2026-12-31 ${3:+--energy "$3"} capture capture > out
   count=$(grep -c -- "$2" out)
   [ "$count" -eq 5000 ] || { echo "$1: expected 5000 rows, but got $count"; exit 1; }
 }
 
 expect_rows table ' 1  *3  *2  kWh$'
 expect_rows csv ',1,3,2,kWh,$'
+expect_rows csv ',0.0036,0.0108,0.0072,GJ,$' GJ
 expect_rows json '"start":"1","end":"3","consumption":"2","unit":"kWh"}$'
 sort -c out
