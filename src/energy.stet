@@ -1,4 +1,5 @@
 // Gives a meter's balance in the unit of energy that the user chose.
+import big
 import ./consumption { Balance, Outcome }
 import ./number { Number }
 import ./totals { Amount }
@@ -39,8 +40,19 @@ table factor_between(from: Str, to: Unit) -> Factor? {
 // Returns none if one of the numbers would never end, as 1 GJ is 277.777... kWh. A balance that has
 // no energy in it comes back as it is.
 pub fn convert(balance: Balance, unit: Unit) -> Balance? {
+  claim if balance.unit() is some(from) and is_energy(from) {
+    if result is some(converted) {
+      is_converted(converted, balance, from, unit.symbol)
+    } else {
+      from == "GJ" and unit.symbol != "GJ"
+    }
+  } else {
+    result == balance
+  }
+
   from = balance.unit() else return balance
   factor = factor_between(from, unit) else return balance
+  prove factor.is_ratio(joules(from), joules(unit.symbol))
 
   var start: Amount? = none, end: Amount? = none
   if balance.start is some(total) {
@@ -59,8 +71,67 @@ pub fn convert(balance: Balance, unit: Unit) -> Balance? {
   Balance { start, end, outcome }
 }
 
-fn Factor.apply(self, number: Number) -> Number? {
-  product = try number.times_fraction(@numerator, @denominator)
+fn Factor.apply(self, sent: Number) -> Number? {
+  claim (result is not none) == (sent.coefficient.value() * @numerator % @denominator == 0)
+  claim every from: Int, to: Int {
+    if result is some(converted) and @is_ratio(from, to) {
+      converted.is_simplest() and converted.is_fraction_of(sent, from, to)
+    }
+  }
+
+  product = try sent.times_fraction(@numerator, @denominator)
   exponent = product.exponent.checked_add(@exponent) else panic("a meter's exponents are small")
-  Number { ..product, exponent }.simplified()
+  exact = Number { ..product, exponent }
+  simple = exact.simplified()
+  prove every from: Int, to: Int {
+    if @is_ratio(from, to) { simple.is_fraction_of(sent, from, to) }
+  } by {
+    if @is_ratio(from, to) {
+      prove exact.is_fraction_of(sent, from, to)
+      number.simplifying_keeps_fraction(simple, exact, sent, from, to)
+    }
+  }
+
+  simple
+}
+
+// A total in Wh, MWh or J is already in kWh or GJ.
+spec fn is_energy(unit: Str) -> Bool { unit is "kWh" | "GJ" | "Mcal" }
+
+spec fn joules(unit: Str) -> Int {
+  megawatt_hour = 3_600_000_000
+  kilowatt_hour = megawatt_hour / 1000
+  match unit {
+    "kWh" => kilowatt_hour
+    "MWh" => megawatt_hour
+    "Mcal" => kilowatt_hour * 1163 / 1000
+    "GJ" => 1_000_000_000
+    else => 0
+  }
+}
+
+spec fn Factor.is_ratio(self, from: Int, to: Int) -> Bool {
+  @exponent <= 0 and @numerator * to == @denominator * from * big.power(10, -@exponent)
+}
+
+// Whether it's exactly the same energy in the other unit, with no trailing zeros.
+spec fn is_same_energy(converted: Number, sent: Number, from: Str, to: Str) -> Bool {
+  converted.is_simplest() and converted.is_fraction_of(sent, joules(from), joules(to))
+}
+
+spec fn is_same_total(converted: Amount?, sent: Amount?, to: Str) -> Bool {
+  total = sent else return converted is none
+  converted is some(shown)
+    and shown.unit == to
+    and is_same_energy(shown.number, total.number, total.unit, to)
+}
+
+spec fn is_converted(converted: Balance, sent: Balance, from: Str, to: Str) -> Bool {
+  is_same_total(converted.start, sent.start, to)
+    and is_same_total(converted.end, sent.end, to)
+    and match sent.outcome {
+      :consumed(used) =>
+        converted.outcome is :consumed(shown) and is_same_energy(shown, used, from, to)
+      :unknown(_) => converted.outcome == sent.outcome
+    }
 }

@@ -46,6 +46,12 @@ pub fn Number.minus(self, other: Number) -> Number {
 pub fn Number.times_fraction(self, numerator: Int, denominator: Int) -> Number? {
   require denominator > 0
 
+  claim (result is not none) == (@coefficient.value() * numerator % denominator == 0)
+  claim if result is some(product) {
+    product.exponent == @exponent
+      and product.coefficient.value() * denominator == @coefficient.value() * numerator
+  }
+
   division = @coefficient.mul_int(numerator).div_rem_truncated(Integer.from_int(denominator))
     else panic("the denominator isn't zero")
   if not division.remainder.is_zero() { return none }
@@ -139,6 +145,12 @@ pub spec fn Number.is_below(self, other: Number) -> Bool {
   @in_steps_of(step) < other.in_steps_of(step)
 }
 
+// Whether this is exactly the other number times numerator / denominator.
+pub spec fn Number.is_fraction_of(self, other: Number, numerator: Int, denominator: Int) -> Bool {
+  step = min(@exponent, other.exponent)
+  @in_steps_of(step) * denominator == other.in_steps_of(step) * numerator
+}
+
 // Whether it's written with no trailing zero after the point.
 pub spec fn Number.is_simplest(self) -> Bool {
   @exponent == 0 or (@exponent < 0 and @coefficient.value() % 10 != 0)
@@ -169,6 +181,41 @@ pub proof fn simplest_numbers_compare_by_value(a: Number, b: Number) {
   claim (a == b) == a.is_scaled_from(b, 0)
 
   a.coefficient.equals_by_value(b.coefficient)
+}
+
+proof fn smaller_steps(number: Number, step: Int, smaller: Int) {
+  require smaller <= step <= number.exponent
+
+  claim number.in_steps_of(smaller) == number.in_steps_of(step) * big.power(10, step - smaller)
+
+  big.exponents_add(10, number.exponent - step, step - smaller)
+}
+
+proof fn fraction_at_any_step(a: Number, b: Number, numerator: Int, denominator: Int, step: Int) {
+  require step <= a.exponent, step <= b.exponent
+
+  claim a.is_fraction_of(b, numerator, denominator)
+    == (a.in_steps_of(step) * denominator == b.in_steps_of(step) * numerator)
+
+  smaller_steps(a, min(a.exponent, b.exponent), step)
+  smaller_steps(b, min(a.exponent, b.exponent), step)
+}
+
+pub proof fn simplifying_keeps_fraction(
+  simple: Number,
+  exact: Number,
+  other: Number,
+  numerator: Int,
+  denominator: Int,
+) {
+  require exact.is_fraction_of(other, numerator, denominator), simple.is_scaled_from(exact, 0)
+
+  claim simple.is_fraction_of(other, numerator, denominator)
+
+  step = min(simple.exponent, min(exact.exponent, other.exponent))
+  fraction_at_any_step(simple, exact, 1, 1, step)
+  fraction_at_any_step(exact, other, numerator, denominator, step)
+  fraction_at_any_step(simple, other, numerator, denominator, step)
 }
 
 // All the encodings below are sent lowest byte first.

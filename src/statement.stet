@@ -52,6 +52,12 @@ fn line_for(row: Row, period: BillingPeriod) -> Line {
     and result.medium == row.meter.medium
   claim shows(result.start, row.balance.start)
   claim shows(result.end, row.balance.end)
+
+  // The row's unit is that of every number in it.
+  claim if row.balance.start is some(start) { result.unit == start.unit }
+  claim if row.balance.end is some(end) { result.unit == end.unit }
+  claim (result.unit is none)
+    == (result.start is none and result.end is none and result.consumption is none)
   claim match row.balance.outcome {
     :consumed(used) => result.consumption is some(figure)
       and number.spells(figure, used)
