@@ -95,6 +95,37 @@ fn Factor.apply(self, sent: Number) -> Number? {
   simple
 }
 
+// A bill can still be checked: the consumption is the end minus the start, and isn't negative.
+pub proof fn converted_balance_adds_up(balance: Balance, unit: Unit) {
+  require adds_up(balance)
+
+  claim if convert(balance, unit) returns some(converted) { adds_up(converted) }
+
+  if convert(balance, unit) returns some(converted)
+      and (balance.start, balance.end, balance.outcome) is (some(start), some(end), :consumed(used))
+      and (converted.start, converted.end, converted.outcome)
+        is (some(first), some(last), :consumed(shown))
+      and is_energy(start.unit) {
+    number.fraction_keeps_difference(
+      shown,
+      last.number,
+      first.number,
+      used,
+      end.number,
+      start.number,
+      joules(start.unit),
+      joules(unit.symbol),
+    )
+  }
+}
+
+spec fn adds_up(balance: Balance) -> Bool {
+  :consumed(used) = balance.outcome else return true
+  (balance.start, balance.end) is (some(start), some(end))
+    and used.is_difference(end.number, start.number)
+    and used.coefficient.value() >= 0
+}
+
 // A total in Wh, MWh or J is already in kWh or GJ.
 spec fn is_energy(unit: Str) -> Bool { unit is "kWh" | "GJ" | "Mcal" }
 

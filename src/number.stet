@@ -218,6 +218,57 @@ pub proof fn simplifying_keeps_fraction(
   fraction_at_any_step(simple, other, numerator, denominator, step)
 }
 
+proof fn difference_at_any_step(difference: Number, end: Number, start: Number, step: Int) {
+  require step <= difference.exponent, step <= end.exponent, step <= start.exponent
+
+  claim difference.is_difference(end, start)
+    == (difference.in_steps_of(step) == end.in_steps_of(step) - start.in_steps_of(step))
+
+  own = min(difference.exponent, min(end.exponent, start.exponent))
+  smaller_steps(difference, own, step)
+  smaller_steps(end, own, step)
+  smaller_steps(start, own, step)
+}
+
+proof fn fraction_keeps_sign(a: Number, b: Number, numerator: Int, denominator: Int) {
+  require numerator > 0, denominator > 0, a.is_fraction_of(b, numerator, denominator)
+
+  claim if b.coefficient.value() >= 0 { a.coefficient.value() >= 0 }
+}
+
+// The first three numbers are each the same fraction of the last three.
+pub proof fn fraction_keeps_difference(
+  used: Number,
+  end: Number,
+  start: Number,
+  old_used: Number,
+  old_end: Number,
+  old_start: Number,
+  numerator: Int,
+  denominator: Int,
+) {
+  require numerator > 0, denominator > 0, old_used.is_difference(old_end, old_start)
+  require used.is_fraction_of(old_used, numerator, denominator)
+  require end.is_fraction_of(old_end, numerator, denominator)
+  require start.is_fraction_of(old_start, numerator, denominator)
+
+  claim used.is_difference(end, start)
+  claim if old_used.coefficient.value() >= 0 { used.coefficient.value() >= 0 } by {
+    fraction_keeps_sign(used, old_used, numerator, denominator)
+  }
+
+  step = min(
+    min(used.exponent, min(end.exponent, start.exponent)),
+    min(old_used.exponent, min(old_end.exponent, old_start.exponent)),
+  )
+
+  fraction_at_any_step(used, old_used, numerator, denominator, step)
+  fraction_at_any_step(end, old_end, numerator, denominator, step)
+  fraction_at_any_step(start, old_start, numerator, denominator, step)
+  difference_at_any_step(old_used, old_end, old_start, step)
+  difference_at_any_step(used, end, start, step)
+}
+
 // All the encodings below are sent lowest byte first.
 
 pub fn unsigned(bytes: [u8]) -> Number {
