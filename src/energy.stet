@@ -95,6 +95,37 @@ fn Factor.apply(self, sent: Number) -> Number? {
   simple
 }
 
+// A balance is only left unconverted if one of its numbers has no exact form in the chosen unit.
+pub proof fn converts_whenever_exact(balance: Balance, unit: Unit, exact: Balance) {
+  require balance.unit() is some(from) and is_converted(exact, balance, from, unit.symbol)
+
+  claim if convert(balance, unit) returns converted { converted is not none }
+
+  if balance.unit() == "GJ" and unit is not :gigajoules {
+    if (exact.start, balance.start) is (some(shown), some(sent)) {
+      exact_gigajoules_divide_by_nine(shown.number, sent.number, unit)
+    }
+
+    if (exact.end, balance.end) is (some(shown), some(sent)) {
+      exact_gigajoules_divide_by_nine(shown.number, sent.number, unit)
+    }
+
+    if (exact.outcome, balance.outcome) is (:consumed(shown), :consumed(sent)) {
+      exact_gigajoules_divide_by_nine(shown, sent, unit)
+    }
+  }
+}
+
+proof fn exact_gigajoules_divide_by_nine(shown: Number, sent: Number, unit: Unit) {
+  require unit is not :gigajoules, is_same_energy(shown, sent, "GJ", unit.symbol)
+
+  claim sent.coefficient.value() % 9 == 0
+
+  if sent.coefficient.value() % 9 != 0 {
+    number.ninths_never_end(shown, sent, joules("GJ"), joules(unit.symbol))
+  }
+}
+
 // A bill can still be checked: the consumption is the end minus the start, and isn't negative.
 pub proof fn converted_balance_adds_up(balance: Balance, unit: Unit) {
   require adds_up(balance)

@@ -269,6 +269,26 @@ pub proof fn fraction_keeps_difference(
   difference_at_any_step(used, end, start, step)
 }
 
+// No number of places makes up for a remainder of ninths.
+pub proof fn ninths_never_end(a: Number, b: Number, numerator: Int, denominator: Int) {
+  require denominator % 9 == 0, b.coefficient.value() * numerator % 9 != 0
+
+  claim not a.is_fraction_of(b, numerator, denominator)
+
+  step = min(a.exponent, b.exponent)
+  tens_keep_ninths(b.coefficient.value() * numerator, b.exponent - step)
+  prove b.in_steps_of(step) * numerator % 9 != 0
+  prove a.in_steps_of(step) * denominator == 9 * (a.in_steps_of(step) * (denominator / 9))
+}
+
+proof fn tens_keep_ninths(n: Int, zeros: Int) {
+  require n % 9 != 0
+
+  claim n * big.power(10, zeros) % 9 != 0
+
+  if zeros > 0 { tens_keep_ninths(n, zeros - 1) }
+}
+
 // All the encodings below are sent lowest byte first.
 
 pub fn unsigned(bytes: [u8]) -> Number {
