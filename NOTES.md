@@ -63,7 +63,8 @@
 - BCD identifiers keep their leading zeros, flags are in hexadecimal, and control characters and
   backslashes in a meter's text are written as in `\x1B`.
 - Telegrams aren't joined. If more records follow in the next one, the last row's note says so.
-- If `--units`, `--from`, `--to` or `--energy` is given twice, the last one is used.
+- If `--units`, `--from`, `--to` or `--energy` is given twice, the last one is used, and the earlier
+  one isn't checked.
 - A user's code 6F takes no extensions, since with its extension bit it's the escape EF.
 - Idle fillers aren't records, and only the explanation shows them.
 - In CSV, text that a spreadsheet would run as a formula gets a `'` in front. In JSON, values are

@@ -32,7 +32,7 @@ spreadsheet mustn't drop leading zeros or round long numbers.
 
 | Exit code | Meaning |
 |-|-|
-| 0 | Every telegram was read, though some records may be marked undecoded. |
+| 0 | Every telegram was read, though some records may be marked undecoded, or some rows left in GJ. |
 | 1 | A line was refused, a file had no telegram, or a meter's consumption couldn't be worked out. Standard error says where and why. The rest is still shown. |
 | 2 | An option or the unit table is wrong, or a file or the output can't be used. |
 
@@ -70,6 +70,28 @@ There are two limits:
   1 January has none saved for 31 December, so name the days that the meter uses.
 - **A reset between the two days can go unseen.** If the meter was reset or rolled over, and its
   total has since reached the start again, the consumption is too low and no note says so.
+
+### One unit of energy
+
+    $ tmp/mbus --from 2025-12-31 --to 2026-12-31 --energy GJ examples/building.hex
+    meter     manufacturer  medium         from        to             start       end  consumption  unit  note
+    00412007  KAM           warm water     2025-12-31  2026-12-31    87.125    118.25       31.125  m3
+    06855817  KAM           heat (outlet)  2025-12-31  2026-12-31  120.0996  133.5672      13.4676  GJ
+    12345678  LUG           heat (outlet)  2025-12-31  2026-12-31     42.25        53        10.75  GJ    check the meter's status
+
+`--energy` takes `kWh`, `MWh` or `GJ`, spelled just so, and needs a billing period. It converts the
+start, end and consumption of each row of energy, by these factors:
+- 1 MWh = 1000 kWh
+- 1 MWh = 3.6 GJ
+- 1 Mcal = 1.163 kWh
+
+Rows in m3 stay as they are. The totals and the note are decided before converting, so a meter that
+starts in kWh and ends in GJ still gets `the units differ`.
+
+**Nothing is rounded, so most rows in GJ can't be given in kWh or MWh.** 3.6 GJ is 1000 kWh, but
+1 GJ is 277.777... kWh. If one of a row's numbers would never end, the whole row stays in GJ, its unit
+column says so, and standard error names the meter. That doesn't change the exit code. `--energy GJ`
+converts every row of energy, so choose it if any of a building's meters counts in GJ.
 
 ## Further unit codes
 
@@ -145,9 +167,16 @@ written from. They take the claims of Stet's own libraries as given.
   negative.
 - A meter's start, end, consumption and reason don't depend on the order of its totals, or on one
   being there twice.
-- A row has those three numbers with every digit in its place. Its days, its unit and the words of
-  its note are only tested. So is the command that joins these steps, by passing on every decoded
-  telegram and printing the rows.
+- Converting a row in kWh, GJ or Mcal gives exactly the same energies in the chosen unit, with no
+  trailing zeros. Its consumption is still the end minus the start and never negative, and its reason
+  for having none is kept. A row in m3, or with no numbers, doesn't change.
+- Converting is refused only from GJ to kWh or MWh, and only if one of the row's numbers has no exact
+  form there.
+- A row has those three numbers with every digit in its place, and its unit is that of its start and
+  its end. That those two share a unit is part of their type, and is checked at run time wherever it
+  isn't proved. Its days and the words of its note are only tested. So is the command that joins
+  these steps, by passing on every decoded telegram, converting each row or leaving it with a
+  warning, and printing the rows.
 
 No index or sum in the decoder goes out of range. A few internal assumptions and the count of lines
 are checked at run time.
@@ -166,6 +195,7 @@ are checked at run time.
   examples.
 - **A billing period from end to end.** Generated captures are compared with a separate model's rows
   in CSV, complaints and exit code, and are run again backward, in two files, with a telegram
-  repeated. The table and the JSON have examples. A script runs 5,000 meters through each format.
+  repeated. That's done with and without `--energy`. The table and the JSON have examples. A script
+  runs 5,000 meters through each format.
 
 M-Bus's one-byte checksum can't catch two changes that cancel out.
