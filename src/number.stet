@@ -21,8 +21,6 @@ pub fn Number.simplified(self) -> Number {
   var coefficient = @coefficient_for(exponent)
   spec lowest = exponent
   while exponent < 0 {
-    invariant lowest <= exponent <= 0
-
     // Dropping a zero and raising the exponent keeps the value.
     invariant coefficient.value() * big.power(10, exponent - lowest) == @in_steps_of(lowest)
 
@@ -213,8 +211,10 @@ pub proof fn simplifying_keeps_fraction(
   claim simple.is_fraction_of(other, numerator, denominator)
 
   step = min(simple.exponent, min(exact.exponent, other.exponent))
-  fraction_at_any_step(simple, exact, 1, 1, step)
+
+  // At a step that's small enough for all three, both facts and the claim are about whole numbers.
   fraction_at_any_step(exact, other, numerator, denominator, step)
+  fraction_at_any_step(simple, exact, 1, 1, step)
   fraction_at_any_step(simple, other, numerator, denominator, step)
 }
 
@@ -277,8 +277,6 @@ pub proof fn ninths_never_end(a: Number, b: Number, numerator: Int, denominator:
 
   step = min(a.exponent, b.exponent)
   tens_keep_ninths(b.coefficient.value() * numerator, b.exponent - step)
-  prove b.in_steps_of(step) * numerator % 9 != 0
-  prove a.in_steps_of(step) * denominator == 9 * (a.in_steps_of(step) * (denominator / 9))
 }
 
 proof fn tens_keep_ninths(n: Int, zeros: Int) {
