@@ -108,7 +108,12 @@ one that's built in or manufacturer-specific.
 ## What's proved
 
 The proofs follow a line from its hexadecimal digits to the rows that the table, CSV and JSON are
-written from. They take the claims of Stet's own libraries as given.
+written from. They take the claims of Stet's own libraries as given. The rules below rely on three
+steps that are only tested:
+- Reading a meter's number, manufacturer, medium and status from its header.
+- What each unit code stands for, whether it's built in or read from your own table.
+- The command that joins the proved steps: it reads the options and files, passes on each telegram,
+  converts each row or leaves it with a warning, prints the rows and complaints, and sets the exit code.
 
 **Which telegrams are read**
 - A line's bytes are exactly its digits before any comment. That a good line is accepted is only
@@ -116,14 +121,15 @@ written from. They take the claims of Stet's own libraries as given.
 - A frame passes its check just if its delimiters, lengths and checksum are right. Cutting such a
   frame short, or changing any one byte, makes it fail.
 - A telegram is decoded just if it's an intact, unencrypted answer with CI 72 whose records are all
-  whole. An unknown unit code, an unknown extension or a bad value never refuses it. A record whose
-  length isn't certain does, and NOTES.md lists those.
+  whole. Only security modes 1 to 15 count as encrypted. An unknown unit code, an unknown extension
+  or a bad value never refuses it. A record whose length isn't certain does, and NOTES.md lists those.
 - A record that has a plain-text unit before its VIFEs, against the standard's order, is never read
   as something else: its telegram is refused. That covers a text of 1 to 127 characters, with no
   control character but NUL.
-- Any other line gives no output as a table, CSV or JSON, and isn't explained as a telegram. A
-  damaged frame that begins with 68 always gives a complaint. That an encrypted or unsupported answer
-  does too is only tested, and so is printing any of these.
+- A line that isn't a decoded telegram gives no readings as a table, CSV or JSON, and isn't explained
+  as a telegram. A damaged frame that begins with 68 always gives a complaint. That an encrypted or
+  unsupported answer does too is only tested. In a billing period, leaving such lines out and
+  complaining of them are both only tested.
 
 **Records**
 - Each byte after the header, up to the checksum, is in exactly one record or filler. No chain of
@@ -134,8 +140,7 @@ written from. They take the claims of Stet's own libraries as given.
   no storage bit, and otherwise saved.
 - A record is decoded just if its unit is in a table or in its own text, all of its extensions are
   known and apply to it, and its data is a value of that kind.
-- A reading has its own code's quantity and unit, with each extension's qualifier or divisor. What
-  the built-in table says of a unit code is only tested.
+- A reading has its own code's quantity and unit, with each extension's qualifier or divisor.
 - A user's table doesn't change the meaning of a built-in code, and can't list one, an escape or the
   manufacturer's code.
 
@@ -159,8 +164,8 @@ written from. They take the claims of Stet's own libraries as given.
   above. Each has its own record's exact value in the converted unit, and the latest time that its
   storage number's dates give. Which codes are energies, volumes and dates, and which media are
   water, is only tested.
-- A telegram's totals for the two days, and its status, go to the meter that sent it and to no other.
-  Each meter gets one row, which is worked out from its own totals alone.
+- A telegram's totals for the two days, and its status, go to the meter that its header names and to
+  no other. Each meter gets one row, which is worked out from its own totals alone.
 - A start or an end that's shown was sent for that very day, and is the one that the rules above
   choose. If both days have one in the same unit, and it didn't go down, the consumption is exactly
   the end minus the start. Otherwise there's none, with the first reason that applies. It's never
@@ -170,13 +175,10 @@ written from. They take the claims of Stet's own libraries as given.
 - Converting a row in kWh, GJ or Mcal gives exactly the same energies in the chosen unit, with no
   trailing zeros. Its consumption is still the end minus the start and never negative, and its reason
   for having none is kept. A row in m3, or with no numbers, doesn't change.
-- Converting is refused only from GJ to kWh or MWh, and only if one of the row's numbers has no exact
-  form there.
-- A row has those three numbers with every digit in its place, and its unit is that of its start and
-  its end. That those two share a unit is part of their type, and is checked at run time wherever it
-  isn't proved. Its days and the words of its note are only tested. So is the command that joins
-  these steps, by passing on every decoded telegram, converting each row or leaving it with a
-  warning, and printing the rows.
+- A row of energy can always be converted, unless it's in GJ and one of its numbers would never end
+  in the chosen kWh or MWh.
+- A row has its start, end and consumption with every digit in its place, and its unit is that of
+  both its start and its end. Its days and the words of its note are only tested.
 
 No index or sum in the decoder goes out of range. A few internal assumptions and the count of lines
 are checked at run time.
