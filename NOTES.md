@@ -1,11 +1,7 @@
 # Notes
 
 ## Open questions
-- What should `--energy kWh` or `MWh` do with a number in GJ whose digits would never end? 1 GJ is
-  277.777... kWh, and eight in nine totals in GJ are like that. The ticket asks for every row to be
-  converted, but rules 4 and 8 forbid rounding. For now such a row stays in GJ, as it is without the
-  option, and standard error says so. The exit code doesn't change. `--energy GJ` converts every
-  row. To round instead, rule 8 would need an exception, and a number of places.
+None.
 
 ## Rules that must always hold
 1. Last year's total never passes for today's: every bit of a record's storage number, tariff and
@@ -22,8 +18,7 @@
 9. A billing period's rows don't depend on the order of the files or telegrams, or on a telegram being
    there twice.
 10. A row's unit is the unit of every number in it.
-11. Without `--energy`, no row is converted to a chosen unit: every answer is as it was before that
-    option existed.
+11. Without `--energy`, no row is converted to a chosen unit.
 
 ## Other rules
 - The code tables stay as they are, following the well-known M-Bus documentation from memory.
@@ -77,6 +72,7 @@
 - Totals are compared once they're in kWh, GJ, Mcal or m3, so 33.3 MWh agrees with 33,300 kWh. A total
   may be negative, and is then used like any other.
 - `--energy` converts a row only after its totals and its note are decided, and converts all of its
-  numbers or none. So a row stays in GJ if its start or its end can't be exact, even if its
+  numbers or none. A row with no exact form in kWh or MWh stays in GJ, with a warning on standard
+  error and no change to the exit code. That's so if its start or its end can't be exact, even if its
   consumption could, or it has none.
 - A meter's version and bus address play no part in telling meters apart.
