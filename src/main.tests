@@ -813,3 +813,47 @@ test "a row that would have to be rounded stays in GJ, with a warning" with scen
     }
   })
 }
+
+const start_records = "42 6C 3F 3C 44 06 E8 03 00 00"  // 1000 kWh saved on 2025-12-31
+const end_records = "42 6C 5F 3C 44 06 88 13 00 00"    // 5000 kWh saved on 2026-12-31
+
+// Bills heat meters 1, 2 and so on for the year. Each has the records of its telegrams, and then
+// its row from the start onward.
+fn expect_year(meters: [(List<Text>, Str)]) {
+  var input = ""
+  var expected = CommandResult {
+    stdout: "meter,manufacturer,medium,from,to,start,end,consumption,unit,note\n",
+  }
+
+  for at, (telegrams, row) in meters {
+    for records in telegrams { input.add("{answer_from(at + 1, records)}\n") }
+    id = (at + 1).zero_pad(8)
+    expected.stdout.add("{id},KAM,heat (outlet),2025-12-31,2026-12-31,{row}\n")
+    if row.split(',').list() is [_, _, "", _, note] {
+      expected.stderr.add("mbus: meter {id}, KAM, heat (outlet): no consumption: {note}\n")
+      expected.exit_code = 1
+    }
+  }
+
+  with_tool(() => { expect run_command("-f csv {year}", input) == expected })
+}
+
+test "a total that's saved for a day after its telegram's own isn't billed" with scenarios {
+  // It's 15 June 2026, and last year's 1000 kWh stands beside the next billing date.
+  in_june = "04 6D 00 09 4F 36 04 06 B8 0B 00 00 42 6C 5F 3C 44 06 E8 03 00 00"
+  in_january = "04 6D 00 09 65 31"
+  expect_year([
+    ([start_records, in_june], "1000,,,kWh,no total for 2026-12-31"),
+    ([start_records, in_june, "{in_january} {end_records}"], "1000,5000,4000,kWh,"),
+
+    // It's 00:00 on the last day, and the total is saved for 23:59.
+    (
+      [start_records, "04 6D 00 00 5F 3C 44 6D 3B 17 5F 3C 44 06 88 13 00 00"],
+      "1000,5000,4000,kWh,",
+    ),
+
+    // A date alone says that it's 30 December. An earlier one beside the clock has no say.
+    ([start_records, "02 6C 5E 3C {end_records}"], "1000,,,kWh,no total for 2026-12-31"),
+    ([start_records, "{in_january} 02 6C 5E 36 {end_records}"], "1000,5000,4000,kWh,"),
+  ])
+}
