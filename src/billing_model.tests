@@ -3,6 +3,7 @@
 import ./hex
 import ./samples { answer_from }
 
+// These are in the calendar's order.
 pub table Day | iso: Str     | bytes: Str {
   first       | "2025-12-31" | "3F 3C"
   last        | "2026-12-31" | "5F 3C"
@@ -64,6 +65,13 @@ fn prefix(dif: Int, storage: Int, tariff: Int) -> Text {
 
 data Found { thousandths: Int, unit: Text, hour: Int, is_saved: Bool }
 
+// The telegram's dates that count and have this storage number.
+fn Sent.dates(self, storage: Storage) -> List<When> {
+  @slots
+    .filter(slot => slot.storage == storage and slot.flaw is not some(:no_date | :date_in_tariff))
+    .map(slot => slot.when)
+}
+
 // The totals that are used for a day.
 fn used(own: [Sent], day: Day) -> List<Found> {
   var found = List<Found>()
@@ -71,13 +79,11 @@ fn used(own: [Sent], day: Day) -> List<Found> {
     for slot in sent.slots {
       if slot.flaw is some(:maximum_total) { continue }
       if slot.code.is_volume != (sent.sender is :water) { continue }
-      dates = sent.slots.filter(other => {
-        other.storage == slot.storage and other.flaw is not some(:no_date | :date_in_tariff)
-      })
-
-      if dates.is_empty() or dates.any(other => other.when.day != day) { continue }
+      (dates, own_dates) = (sent.dates(slot.storage), sent.dates(0))
+      if dates.is_empty() or dates.any(date => date.day != day) { continue }
+      if not own_dates.is_empty() and own_dates.all(date => Int(day) > Int(date.day)) { continue }
       var hour = 0
-      for other in dates { hour = max(hour, other.when.hour else 0) }
+      for date in dates { hour = max(hour, date.hour else 0) }
       thousandths = slot.steps * slot.code.thousandths
       found.push(Found { thousandths, unit: slot.code.unit, hour, is_saved: slot.storage > 0 })
     }

@@ -24,10 +24,14 @@ pub fn of(telegram: Telegram) -> List<Total> {
     any entry in telegram.entries { is_total_in(total, entry, telegram) }
   }
 
-  // None is overlooked.
+  // No total is dated after its telegram's own day.
+  claim every total in result { has_come(total.stamp.day, telegram.entries) }
+
+  // No other is overlooked.
   claim every entry in telegram.entries, stamp: Stamp {
     if is_billed(entry, telegram.header.medium)
-        and is_stamp_for(stamp, storage_of(entry), telegram.entries) {
+        and is_stamp_for(stamp, storage_of(entry), telegram.entries)
+        and has_come(stamp.day, telegram.entries) {
       any total in result { is_total_in(total, entry, telegram) }
     }
   }
@@ -172,6 +176,12 @@ spec fn is_stamp_for(stamp: Stamp, storage: u64?, entries: [Entry]) -> Bool {
         day == stamp.day and second <= stamp.second
       }
     }
+}
+
+// A telegram with no date in storage 0 doesn't say what day it is, so any day may have come.
+spec fn has_come(day: Date, entries: [Entry]) -> Bool {
+  (every entry in entries { time_in(entry, 0) is none })
+    or any entry in entries { time_in(entry, 0) is some((today, _)) and day <= today }
 }
 
 spec fn is_converted(amount: Amount, number: Number, unit: Str) -> Bool {
