@@ -19,6 +19,7 @@ None.
    there twice.
 10. A row's unit is the unit of every number in it.
 11. Without `--energy`, no row is converted to a chosen unit.
+12. A bill never uses a total that's dated after its telegram's own day.
 
 ## Other rules
 - The code tables stay as they are, following the well-known M-Bus documentation from memory.

@@ -52,7 +52,10 @@ A water meter's totals are its volumes, and any other's are its energies. Wh and
 kWh, and J in GJ, with no rounding. A total is dated by the dates in its own telegram that have its
 storage number, and isn't used if there are none, or they name different days. A total or a date
 only counts if it's decoded, instantaneous and not future, with tariff 0, subunit 0, a built-in
-code, and no qualifier or divisor.
+code, and no qualifier or divisor. Besides that:
+- **A saved total isn't used if its day hasn't come.** That's so if the day is later than every day
+  named by its telegram's dates that count and have storage 0. Times play no part. If the telegram has
+  no such date, the total is used.
 
 The start is the total for the `--from` day, and the end is that for the `--to` day. A day's saved
 totals are used, or if it has none, its current ones with the latest time. A row has the first of

@@ -18,7 +18,7 @@ pub data Total { amount: Amount, stamp: Stamp, is_saved: Bool }
 // The reading of a record that counts.
 data Counted { storage: u64, reading: read Reading }
 
-// A total that can't be dated is left out.
+// A total is left out if it can't be dated, or its day hasn't come.
 pub fn of(telegram: Telegram) -> List<Total> {
   claim every total in result {
     any entry in telegram.entries { is_total_in(total, entry, telegram) }
@@ -44,7 +44,11 @@ pub fn of(telegram: Telegram) -> List<Total> {
     only_counted_records_date(stamp, storage, telegram.entries, records)
   }
 
-  records.filter_map(record => total_in(record, quantity, records))
+  today = own_day(records)
+  records.filter_map(record => {
+    total = try total_in(record, quantity, records)
+    if today is some(day) and total.stamp.day > day { none } else { total }
+  })
 }
 
 table billed_quantity(medium: u8) -> Str {
@@ -98,12 +102,18 @@ fn stamp_for(storage: u64, records: [Counted]) -> Stamp? {
     every stamp: Stamp { not is_stamp_among(stamp, storage, records) }
   }
 
-  stamps = records.filter_map(record => {
-    if record.storage == storage { stamp_in(record.reading.value) } else { none }
-  })
-
+  stamps = stamps_in(storage, records)
   latest = try stamps.max_by(stamp => stamp.second)
   if stamps.all(stamp => stamp.day == latest.day) { latest } else { none }
+}
+
+// The latest day that storage 0 names, whether or not its dates agree.
+fn own_day(records: [Counted]) -> Date? { stamps_in(0, records).map(stamp => stamp.day).max() }
+
+fn stamps_in(storage: u64, records: [Counted]) -> List<Stamp> {
+  records.filter_map(record => {
+    if record.storage == storage { stamp_in(record.reading.value) } else { none }
+  })
 }
 
 fn stamp_in(value: Value) -> Stamp? {
