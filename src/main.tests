@@ -857,3 +857,19 @@ test "a total that's saved for a day after its telegram's own isn't billed" with
     ([start_records, "{in_january} 02 6C 5E 36 {end_records}"], "1000,5000,4000,kWh,"),
   ])
 }
+
+test "another date doesn't stand in for an undecoded clock" with scenarios {
+  invalid_clock = "04 6D 80 09 4F 33"
+  current = "02 6C 3F 3C 04 06 B8 0B 00 00"  // 3000 kWh, beside the date 2025-12-31
+  expect_year([
+    (["{invalid_clock} {current}", end_records], ",5000,,kWh,no total for 2025-12-31"),
+    ([start_records, "{invalid_clock} {current} {end_records}"], "1000,5000,4000,kWh,"),
+
+    // With an error extension it's still a clock, but with any other it isn't.
+    (["04 ED 18 00 09 4F 33 {current}", end_records], ",5000,,kWh,no total for 2025-12-31"),
+    (["04 ED 6F 00 09 4F 33 {current}", end_records], "3000,5000,2000,kWh,"),
+
+    // The clock is valid, and another date isn't.
+    (["04 6D 00 09 3F 3C 02 6C FF FF 04 06 B8 0B 00 00", end_records], "3000,5000,2000,kWh,"),
+  ])
+}
