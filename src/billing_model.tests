@@ -38,11 +38,18 @@ pub data When { day: Day, hour: Hour? }
 pub data Slot { storage: Storage, code: Code, steps: Steps, when: When, flaw: Flaw? }
 pub type Flaw = no_date | maximum_total | date_in_tariff
 
+// A further record in storage 0, which can't be decoded.
+pub table Undecoded | bytes: Str {
+  clock             | "04 6D 80 09 4F 33"
+  date              | "02 6C FF FF"
+}
+
 pub type Slots = List<Slot> where it.size <= 4
-pub data Sent { sender: Sender, has_low_power: Bool, slots: Slots }
+pub data Sent { sender: Sender, has_low_power: Bool, slots: Slots, undecoded: Undecoded? = none }
 
 pub fn Sent.line(self) -> Text {
-  records = @slots.map(slot => slot_records(slot)).join(" ")
+  var records = @slots.map(slot => slot_records(slot)).join(" ")
+  if @undecoded is some(record) { records.add(" {record.bytes}") }
   answer_from(@sender.id, records, @sender.medium, if @has_low_power { 4 } else { 0 })
 }
 
@@ -67,6 +74,7 @@ data Found { thousandths: Int, unit: Text, hour: Int, is_saved: Bool }
 
 // The telegram's dates that count and have this storage number.
 fn Sent.dates(self, storage: Storage) -> List<When> {
+  if storage == 0 and @undecoded is some(:clock) { return [] }
   @slots
     .filter(slot => slot.storage == storage and slot.flaw is not some(:no_date | :date_in_tariff))
     .map(slot => slot.when)

@@ -27,6 +27,11 @@ pub fn of(telegram: Telegram) -> List<Total> {
   // No total is dated after its telegram's own day.
   claim every total in result { has_come(total.stamp.day, telegram.entries) }
 
+  // Nothing stands in for a clock that can't be read.
+  claim if has_undecoded_clock(telegram.entries) {
+    every total in result { total.is_saved }
+  }
+
   // No other is overlooked.
   claim every entry in telegram.entries, stamp: Stamp {
     if is_billed(entry, telegram.header.medium)
@@ -179,7 +184,21 @@ spec fn time_in(entry: Entry, storage: u64?) -> (Date, Int)? {
   }
 }
 
+// If so, none of the dates in storage 0 counts.
+spec fn has_undecoded_clock(entries: [Entry]) -> Bool {
+  any entry in entries {
+    entry.outcome is :undecoded(_)
+      and entry.item.content is :record(record)
+      and record.dif / 16 % 4 == 0
+      and dif.register(record.dif, record.difes)
+        is dif.Register { storage: 0, tariff: 0, subunit: 0 }
+      and record.vif % 128 == 0x6d
+      and every byte in record.vifes { byte % 128 is 0x00..=0x1f }
+  }
+}
+
 spec fn is_stamp_for(stamp: Stamp, storage: u64?, entries: [Entry]) -> Bool {
+  if storage == 0 and has_undecoded_clock(entries) { return false }
   (any entry in entries { time_in(entry, storage) == (stamp.day, stamp.second) })
     and every entry in entries {
       if time_in(entry, storage) is some((day, second)) {
@@ -188,9 +207,10 @@ spec fn is_stamp_for(stamp: Stamp, storage: u64?, entries: [Entry]) -> Bool {
     }
 }
 
-// A telegram with no date in storage 0 doesn't say what day it is, so any day may have come.
+// If no date in storage 0 counts, the telegram doesn't say what day it is, so any may have come.
 spec fn has_come(day: Date, entries: [Entry]) -> Bool {
-  (every entry in entries { time_in(entry, 0) is none })
+  has_undecoded_clock(entries)
+    or (every entry in entries { time_in(entry, 0) is none })
     or any entry in entries { time_in(entry, 0) is some((today, _)) and day <= today }
 }
 

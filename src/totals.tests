@@ -96,3 +96,38 @@ test "a date that doesn't count neither dates a total nor contradicts its date" 
   expect times("01 06 07 {date}") == ""
   expect times("01 06 07 {date} 02 6C 3F 3C") == "7 current 2025-12-31 0"
 }
+
+// Storage 0 has a date of 2025-12-31, and storage 1 a later one.
+const two_dated_totals = "01 06 07 02 6C 3F 3C 41 06 05 42 6C 5F 3C"
+
+test "beside an undecoded clock, no date in storage 0 dates a total or says what day it is" {
+  clock = each(
+    "04 6D 80 09 4F 33",                    // marked invalid
+    "06 6D 00 00 00 00 00 00",              // no such day
+    "00 6D",                                // no data
+    "0C 6D 00 09 15 03",                    // BCD
+    "84 00 6D 80 09 4F 33",                 // a DIFE that adds nothing
+    "04 ED 80 1F 00 09 4F 33",              // an error
+    "04 6D 00 09 3F 3C 04 6D 80 09 4F 33",  // after a valid clock
+  )
+
+  expect times(each("{clock} {two_dated_totals}", "{two_dated_totals} {clock}"))
+    == "5 saved 2026-12-31 0"
+}
+
+test "an undecoded record that isn't a clock is ignored" {
+  record = each(
+    "02 6C FF FF",              // a date alone
+    "14 6D 80 09 4F 33",        // maximum
+    "44 6D 80 09 4F 33",        // storage 1
+    "84 80 01 6D 80 09 4F 33",  // storage 32
+    "84 10 6D 80 09 4F 33",     // tariff 1
+    "84 40 6D 80 09 4F 33",     // subunit 1
+    "04 ED 20 80 09 4F 33",     // the first extension past the errors
+    "04 ED 98 7E 80 09 4F 33",  // future, after an error
+    "04 FD 6D 00 00 00 80",     // 6D in another table
+    "0F 04 6D 80 09 4F 33",     // manufacturer-specific data
+  )
+
+  expect times("{two_dated_totals} {record}") == "7 current 2025-12-31 0"
+}
