@@ -67,6 +67,7 @@ None.
   strings, and a field with nothing to say is left out.
 - In a billing period, a record still counts if its extensions only scale it or say "no error". A
   date that doesn't count, such as an invalid one, neither dates a total nor contradicts another date.
+  The one exception is an undecoded clock, which cancels even a valid clock beside it.
 - Seconds count in a total's time, and a time without them is at second 0.
 - Summer time plays no part in finding a day's latest time. Times are compared as the meter's clock
   shows them, so on the night that the clocks go back, 02:50 in summer time is later than 02:10 after it.

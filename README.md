@@ -56,6 +56,10 @@ code, and no qualifier or divisor. Besides that:
 - **A saved total isn't used if its day hasn't come.** That's so if the day is later than every day
   named by its telegram's dates that count and have storage 0. Times play no part. If the telegram has
   no such date, the total is used.
+- **If a telegram has an undecoded clock, none of its dates with storage 0 counts.** So its current
+  totals aren't used, and its saved ones are, whatever their day. A clock is an instantaneous record
+  with code 6D, with storage, tariff and subunit 0, and no VIFE but 00 to 1F. Other undecoded dates
+  are ignored.
 
 The start is the total for the `--from` day, and the end is that for the `--to` day. A day's saved
 totals are used, or if it has none, its current ones with the latest time. A row has the first of

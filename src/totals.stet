@@ -42,7 +42,7 @@ pub fn of(telegram: Telegram) -> List<Total> {
   }
 
   quantity = billed_quantity(telegram.header.medium)
-  records = telegram.entries.filter_map(entry => counted(entry))
+  records = datable_records(telegram.entries)
   prove every stamp: Stamp, storage: u64 {
     is_stamp_among(stamp, storage, records) == is_stamp_for(stamp, storage, telegram.entries)
   } by {
@@ -59,6 +59,26 @@ pub fn of(telegram: Telegram) -> List<Total> {
 table billed_quantity(medium: u8) -> Str {
   0x06 or 0x07 or 0x15 or 0x16 => "volume"  // Warm water, water, hot water and cold water.
   else                         => "energy"
+}
+
+// The records that count. Beside an undecoded clock, nothing in storage 0 can give or get a date.
+fn datable_records(entries: [Entry]) -> List<Counted> {
+  var records = entries.filter_map(entry => counted(entry))
+  if entries.any(entry => entry.outcome is :undecoded(_) and is_clock(entry)) {
+    records.retain(record => record.storage != 0)
+  }
+
+  records
+}
+
+// The extensions from 00 to 1F only say whether there's an error.
+fn is_clock(entry: Entry) -> Bool {
+  :record(record) = entry.item.content else return false
+  chain = vif.chain(record.vif, record.vifes)
+  dif.function(record.dif) is :instantaneous
+    and dif.register(record.dif, record.difes) == dif.Register { storage: 0, tariff: 0, subunit: 0 }
+    and chain.code == units.Code { page: :primary, number: 0x6d }
+    and chain.modifiers.all(byte => byte & 0x7f <= 0x1f)
 }
 
 fn counted(entry: Entry) -> Counted? {
