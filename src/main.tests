@@ -873,3 +873,16 @@ test "another date doesn't stand in for an undecoded clock" with scenarios {
     (["04 6D 00 09 3F 3C 02 6C FF FF 04 06 B8 0B 00 00", end_records], "3000,5000,2000,kWh,"),
   ])
 }
+
+test "a negative total isn't billed, and zero is" with scenarios {
+  minus_one = "42 6C 3F 3C 44 06 FF FF FF FF"
+  expect_year([
+    ([minus_one, "42 6C 5F 3C 44 06 EE 90 00 00"], ",37102,,kWh,no total for 2025-12-31"),
+    ([minus_one, start_records, end_records], "1000,5000,4000,kWh,"),
+    (["42 6C 3F 3C 44 06 00 00 00 00", end_records], "0,5000,5000,kWh,"),
+    ([start_records, "42 6C 5F 3C 4C 06 05 00 00 F0"], "1000,,,kWh,no total for 2026-12-31"),
+
+    // With the saved total left out, the day's current one is used.
+    ([minus_one, "02 6C 3F 3C 04 06 E8 03 00 00", end_records], "1000,5000,4000,kWh,"),
+  ])
+}
