@@ -85,7 +85,7 @@ fn used(own: [Sent], day: Day) -> List<Found> {
   var found = List<Found>()
   for sent in own {
     for slot in sent.slots {
-      if slot.flaw is some(:maximum_total) { continue }
+      if slot.flaw is some(:maximum_total) or slot.steps < 0 { continue }
       if slot.code.is_volume != (sent.sender is :water) { continue }
       (dates, own_dates) = (sent.dates(slot.storage), sent.dates(0))
       if dates.is_empty() or dates.any(date => date.day != day) { continue }

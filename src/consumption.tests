@@ -38,7 +38,7 @@ fn expect_balance(totals: [Total], expected: Str) {
 test "the consumption is the end minus the start, with no trailing zeros" {
   expect_balance([saved(first, 15), saved(last, 115)], "1.5 kWh to 11.5 kWh: 10")
   expect_balance([saved(first, 15), saved(last, 15)], "1.5 kWh to 1.5 kWh: 0")
-  expect_balance([saved(first, -15), saved(last, -12)], "-1.5 kWh to -1.2 kWh: 0.3")
+  expect_balance([saved(first, 0), saved(last, 3)], "0 kWh to 0.3 kWh: 0.3")
 }
 
 test "a saved total is used before a current one, however late that is" {

@@ -14,6 +14,7 @@ pub data Amount { number: Number, unit: Text }
 pub data Stamp { day: Date, second: Int }
 
 pub data Total { amount: Amount, stamp: Stamp, is_saved: Bool }
+  where amount.number.coefficient.sign() >= 0
 
 // The reading of a record that counts.
 data Counted { storage: u64, reading: read Reading }
@@ -189,7 +190,8 @@ spec fn storage_of(entry: Entry) -> u64? {
 spec fn is_billed(entry: Entry, medium: u8) -> Bool {
   counts(entry)
     and entry.outcome is :decoded(reading)
-    and reading.value is :number(_)
+    and reading.value is :number(sent)
+    and sent.coefficient.value() >= 0
     and reading.quantity == if medium is 0x06 | 0x07 | 0x15 | 0x16 { "volume" } else { "energy" }
 }
 

@@ -33,7 +33,7 @@ test "Wh and MWh are given in kWh, and J in GJ" {
   expect amounts("02 0E 04 29") == "10.5 GJ"
   expect amounts("02 FB 08 A4 01") == "42 GJ"
   expect amounts("02 FB 0C C4 09") == "250 Mcal"
-  expect amounts("05 06 66 66 AA C1") == "-21.299999237060546875 kWh"
+  expect amounts("05 06 66 66 AA 41") == "21.299999237060546875 kWh"
 }
 
 test "a water meter's totals are its volumes, and any other's are its energies" {
@@ -45,6 +45,17 @@ test "a water meter's totals are its volumes, and any other's are its energies" 
 
 test "an extension that scales a total, or says that it has no error, leaves it a total" {
   expect amounts("01 86 00 05 01 86 74 05 01 86 FD 00 05") == "5 kWh, 0.05 kWh, 5000 kWh"
+}
+
+test "a number below zero is no total in any encoding, but zero with a minus sign is" {
+  (below_zero, minus_zero) = each(
+    ("01 06 FF", "01 06 00"),                    // an integer
+    ("09 06 F1", "09 06 F0"),                    // BCD
+    ("0D 06 D1 01", "0D 06 D1 00"),              // BCD of variable length
+    ("05 06 01 00 00 80", "05 06 00 00 00 80"),  // a real
+  )
+
+  expect amounts("{below_zero} {minus_zero}") == "0 kWh"
 }
 
 test "a record that doesn't count is no total" {
