@@ -19,7 +19,7 @@ None.
    there twice.
 10. A row's unit is the unit of every number in it.
 11. Without `--energy`, no row is converted to a chosen unit.
-12. A bill never uses a total that's dated after its telegram's own day.
+12. A bill never uses a total that's negative, or dated after its telegram's own day.
 
 ## Other rules
 - The code tables stay as they are, following the well-known M-Bus documentation from memory.
@@ -71,8 +71,8 @@ None.
 - Seconds count in a total's time, and a time without them is at second 0.
 - Summer time plays no part in finding a day's latest time. Times are compared as the meter's clock
   shows them, so on the night that the clocks go back, 02:50 in summer time is later than 02:10 after it.
-- Totals are compared once they're in kWh, GJ, Mcal or m3, so 33.3 MWh agrees with 33,300 kWh. A total
-  may be negative, and is then used like any other.
+- Totals are compared once they're in kWh, GJ, Mcal or m3, so 33.3 MWh agrees with 33,300 kWh.
+- A total of zero is used even if it's sent with a minus sign.
 - `--energy` converts a row only after its totals and its note are decided, and converts all of its
   numbers or none. A row with no exact form in kWh or MWh stays in GJ, with a warning on standard
   error and no change to the exit code. That's so if its start or its end can't be exact, even if its

@@ -53,6 +53,7 @@ kWh, and J in GJ, with no rounding. A total is dated by the dates in its own tel
 storage number, and isn't used if there are none, or they name different days. A total or a date
 only counts if it's decoded, instantaneous and not future, with tariff 0, subunit 0, a built-in
 code, and no qualifier or divisor. Besides that:
+- **A total below zero is left out,** as an undecoded one is. Zero is used.
 - **A saved total isn't used if its day hasn't come.** That's so if the day is later than every day
   named by its telegram's dates that count and have storage 0. Times play no part. If the telegram has
   no such date, the total is used.

@@ -19,7 +19,7 @@ pub data Total { amount: Amount, stamp: Stamp, is_saved: Bool }
 // The reading of a record that counts.
 data Counted { storage: u64, reading: read Reading }
 
-// A total is left out if it can't be dated, or its day hasn't come.
+// A total is left out if it's negative or can't be dated, or its day hasn't come.
 pub fn of(telegram: Telegram) -> List<Total> {
   claim every total in result {
     any entry in telegram.entries { is_total_in(total, entry, telegram) }
@@ -110,12 +110,13 @@ fn total_in(record: Counted, quantity: Str, records: [Counted]) -> Total? {
 
   claim if result is none
       and record.reading.quantity == quantity
-      and record.reading.value is :number(_) {
+      and record.reading.value is :number(sent)
+      and sent.coefficient.value() >= 0 {
     every stamp: Stamp { not is_stamp_among(stamp, record.storage, records) }
   }
 
   :number(number) = record.reading.value else return none
-  if record.reading.quantity != quantity { return none }
+  if record.reading.quantity != quantity or number.coefficient.sign() < 0 { return none }
   stamp = try stamp_for(record.storage, records)
   Total { amount: converted(number, record.reading.unit), stamp, is_saved: record.storage != 0 }
 }
