@@ -886,3 +886,19 @@ test "a negative total isn't billed, and zero is" with scenarios {
     ([minus_one, "02 6C 3F 3C 04 06 E8 03 00 00", end_records], "1000,5000,4000,kWh,"),
   ])
 }
+
+test "two meters with one number aren't billed as one" with scenarios {
+  (ones, twos) = ("0C 78 11 11 11 11", "0C 78 22 22 22 22")
+  (billed, refused) = ("1000,5000,4000,kWh,", ",,,,the fabrication numbers differ")
+  expect_year([
+    (["{start_records} {ones}", "{end_records} {twos}"], refused),
+    (["{start_records} {ones}", "{end_records} {ones}"], billed),
+    (["{start_records} {ones}", end_records], billed),
+
+    // A telegram's second number has no say, and nor does a subunit's.
+    (["{start_records} {ones} {twos}", "8C 40 78 22 22 22 22 {end_records} {ones}"], billed),
+
+    // A telegram with no total has a say, and the note comes before "no total".
+    (["{start_records} {ones}", twos], refused),
+  ])
+}
