@@ -44,11 +44,36 @@ pub table Undecoded | bytes: Str {
   date              | "02 6C FF FF"
 }
 
+// A record of a fabrication number, and how it's shown, if it counts and has storage 0.
+pub table Serial | bytes: Str          | shown: Str? {
+  bcd            | "09 78 11"          | "11"
+  integer        | "01 78 0B"          | "11"
+  text           | "0D F8 00 02 31 31" | "11"
+  leading_zeros  | "0A 78 11 00"       | "0011"
+  other          | "09 78 22"          | "22"
+  undecoded      | "09 78 FF"          | none
+  saved          | "49 78 33"          | none
+  maximum        | "19 78 33"          | none
+  in_tariff      | "89 10 78 33"       | none
+  in_subunit     | "89 40 78 33"       | none
+  future         | "09 F8 7E 33"       | none
+  identification | "09 79 33"          | none
+}
+
+pub type Serials = List<Serial> where it.size <= 3
 pub type Slots = List<Slot> where it.size <= 4
-pub data Sent { sender: Sender, has_low_power: Bool, slots: Slots, undecoded: Undecoded? = none }
+
+pub data Sent {
+  sender: Sender,
+  has_low_power: Bool,
+  slots: Slots,
+  undecoded: Undecoded? = none,
+  serials: Serials = [],
+}
 
 pub fn Sent.line(self) -> Text {
   var records = @slots.map(slot => slot_records(slot)).join(" ")
+  for serial in @serials { records.add(" {serial.bytes}") }
   if @undecoded is some(record) { records.add(" {record.bytes}") }
   answer_from(@sender.id, records, @sender.medium, if @has_low_power { 4 } else { 0 })
 }
@@ -146,6 +171,11 @@ fn cells(thousandths: [Int?], unit: Str, energy: Str?) -> List<Text> {
 
 // The start, end, consumption, unit and note.
 fn figures(own: [Sent], energy: Str?) -> List<Text> {
+  serials = own.filter_map(sent => sent.serials.filter_map(serial => serial.shown).first())
+  if serials.any(serial => serial != serials[0]) {
+    return ["", "", "", "", "the fabrication numbers differ"]
+  }
+
   (starts, ends) = (used(own, :first), used(own, :last))
   match (complaint(starts, :first), complaint(ends, :last)) {
     (some(note), some(_)) => return ["", "", "", "", note]

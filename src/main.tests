@@ -1,7 +1,7 @@
 // These tests run the real main on a simulated machine.
 import csv
 import server/scenarios { CommandResult, run_command, start_command, write_file }
-import ./billing_model { Code, Sender, Sent, Slot, Steps, When }
+import ./billing_model { Code, Sender, Sent, Serials, Slot, Steps, When }
 import ./hex
 import ./samples { answer, answer_from, documented, framed }
 
@@ -620,6 +620,13 @@ test "any capture's energies are converted as the model's are" (
   unit: energy.Unit,
 ) with scenarios {
   expect_billed([both_days(:heat, code, start, end)] + others, unit.symbol)
+}
+
+type SerialsOfEach = List<Serials> where 2 <= it.size <= 4
+
+test "any fabrication numbers stop a bill as they do the model's" (sent: SerialsOfEach)
+    with scenarios {
+  expect_billed(sent.map(serials => Sent { ..both_days(:heat, :kilowatt_hours, 1, 5), serials }))
 }
 
 // Of the totals in MJ, 9 is exact in kWh, and 3 and 10 aren't.
