@@ -20,6 +20,7 @@ None.
 10. A row's unit is the unit of every number in it.
 11. Without `--energy`, no row is converted to a chosen unit.
 12. A bill never uses a total that's negative, or dated after its telegram's own day.
+13. A meter gets no consumption if its fabrication numbers differ.
 
 ## Other rules
 - The code tables stay as they are, following the well-known M-Bus documentation from memory.
@@ -77,4 +78,5 @@ None.
   numbers or none. A row with no exact form in kWh or MWh stays in GJ, with a warning on standard
   error and no change to the exit code. That's so if its start or its end can't be exact, even if its
   consumption could, or it has none.
+- Leading zeros count in a fabrication number, so 00001234 in BCD differs from the integer 1234.
 - A meter's version and bus address play no part in telling meters apart.

@@ -6,11 +6,17 @@ import ./totals { Amount, Total }
 pub data BillingPeriod { from: Date, to: Date } where from < to
 
 // Why there's no consumption.
-pub type Problem = no_total(Date) | disagreement(Date) | units_differ | went_down
+pub type Problem =
+  | fabrication_numbers_differ
+  | no_total(Date)
+  | disagreement(Date)
+  | units_differ
+  | went_down
 
 pub Problem is Shown {
   fn text(self) -> Text {
     match self {
+      :fabrication_numbers_differ => "the fabrication numbers differ"
       :no_total(day) => "no total for {day}"
       :disagreement(day) => "totals for {day} disagree"
       :units_differ => "the units differ"
@@ -138,7 +144,7 @@ spec fn is_problem_for(problem: Problem, day: Date, totals: [Total]) -> Bool {
     :disagreement(named) => named == day and any a in totals, b in totals {
       is_used(a, day, totals) and is_used(b, day, totals) and a.amount != b.amount
     }
-    :units_differ | :went_down => false
+    else => false
   }
 }
 

@@ -10,7 +10,11 @@ Meter is Ordered
 
 // Only the totals of the period's two days are kept, and each just once, so that a year of captures
 // takes little memory.
-type Account { totals: Set<Total> = Set(), has_bad_status: Bool = false }
+type Account {
+  totals: Set<Total> = Set(),
+  fabrication_numbers: Set<Text> = Set(),
+  has_bad_status: Bool = false,
+}
 
 pub type Ledger { pub readonly period: BillingPeriod, accounts: Map<Meter, Account> }
 
@@ -37,6 +41,12 @@ pub fn Ledger.add(edit self, telegram: Telegram) {
         or (owner.sent(telegram) and telegram.header.status != 0))
   }
 
+  claim every owner: Meter, number: Text {
+    @has_fabrication_number(owner, number)
+      == ((old self).has_fabrication_number(owner, number)
+        or (owner.sent(telegram) and totals.fabrication_number(telegram) == number))
+  }
+
   sender = telegram.header
   meter = Meter {
     id: sender.id,
@@ -50,6 +60,7 @@ pub fn Ledger.add(edit self, telegram: Telegram) {
 
   edit account = @accounts.get_or_insert(meter, Account {})
   if sender.status != 0 { account.has_bad_status = true }
+  if totals.fabrication_number(telegram) is some(number) { account.fabrication_numbers.add(number) }
   account.totals.extend(kept)
 }
 
@@ -61,13 +72,23 @@ pub fn Ledger.rows(self) -> List<Row> {
   // A row is worked out from its own meter's account alone.
   claim every row in result {
     @accounts.get(row.meter) is some(own)
-      and row.balance == consumption.balance(own.totals.keys(), @period)
       and row.has_bad_status == own.has_bad_status
+      and if own.has_different_fabrication_numbers() {
+        row.balance
+          is Balance { start: none, end: none, outcome: :unknown(:fabrication_numbers_differ) }
+      } else {
+        row.balance == consumption.balance(own.totals.keys(), @period)
+      }
   }
 
   @accounts.keys().sorted().map(meter => {
     account = @accounts[meter]
-    balance = consumption.balance(account.totals.keys(), @period)
+    balance = if account.fabrication_numbers.size > 1 {
+      Balance { start: none, end: none, outcome: :unknown(:fabrication_numbers_differ) }
+    } else {
+      consumption.balance(account.totals.keys(), @period)
+    }
+
     Row { meter, balance, has_bad_status: account.has_bad_status }
   })
 }
@@ -84,4 +105,12 @@ spec fn Ledger.holds(self, meter: Meter, total: Total) -> Bool {
 
 spec fn Ledger.has_bad_status(self, meter: Meter) -> Bool {
   @accounts.get(meter) is some(account) and account.has_bad_status
+}
+
+spec fn Ledger.has_fabrication_number(self, meter: Meter, number: Str) -> Bool {
+  @accounts.get(meter) is some(account) and account.fabrication_numbers.has(number)
+}
+
+spec fn Account.has_different_fabrication_numbers(self) -> Bool {
+  any one in @fabrication_numbers, other in @fabrication_numbers { one != other }
 }

@@ -1,4 +1,4 @@
-// Finds the totals in a telegram that a bill can be based on, and the time of each.
+// Finds what a bill needs in a telegram: its totals, the time of each, and its fabrication number.
 import time { Date }
 import ./dif
 import ./number { Number }
@@ -55,6 +55,24 @@ pub fn of(telegram: Telegram) -> List<Total> {
     total = try total_in(record, quantity, records)
     if today is some(day) and total.stamp.day > day { none } else { total }
   })
+}
+
+// The first that counts and has storage 0, as the readings show it.
+pub fn fabrication_number(telegram: Telegram) -> Text? {
+  claim if telegram.entries.first_where(entry => is_fabrication_number(entry)) is some(first) {
+    first.outcome is :decoded(reading) and result == reading.value.text()
+  } else {
+    result is none
+  }
+
+  for entry in telegram.entries {
+    :decoded(reading) = entry.outcome else continue
+    if reading.quantity == "fabrication number" and counted(entry)?.storage == 0 {
+      return reading.value.text()
+    }
+  }
+
+  none
 }
 
 table billed_quantity(medium: u8) -> Str {
@@ -194,6 +212,13 @@ spec fn is_billed(entry: Entry, medium: u8) -> Bool {
     and reading.value is :number(sent)
     and sent.coefficient.value() >= 0
     and reading.quantity == if medium is 0x06 | 0x07 | 0x15 | 0x16 { "volume" } else { "energy" }
+}
+
+spec fn is_fabrication_number(entry: Entry) -> Bool {
+  counts(entry)
+    and storage_of(entry) == 0
+    and entry.outcome is :decoded(reading)
+    and reading.quantity == "fabrication number"
 }
 
 // The day and the second that a record gives for a storage number.
