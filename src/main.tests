@@ -909,3 +909,100 @@ test "two meters with one number aren't billed as one" with scenarios {
     (["{start_records} {ones}", twos], refused),
   ])
 }
+
+// The records of a saved total in kWh, and its date.
+fn saved_on(date: Str, total: u32) -> Text { "42 6C {date} 44 06 {hex.spaced(total.le_bytes())}" }
+
+const march_31 = "5F 33"
+const june_30 = "5E 36"
+const september_30 = "5E 39"
+const december_31 = "5F 3C"
+
+test "a reset that the captures show isn't billed" with scenarios {
+  reset = saved_on(june_30, 5)
+  expect_year([
+    (
+      [saved_on(december_31, 1500), reset, start_records, saved_on(march_31, 4000)],
+      "1000,1500,,kWh,the total went down on 2026-06-30",
+    ),
+
+    // Current totals of 4000, 3999 and 2000 kWh.
+    (
+      [
+        start_records,
+        "04 6D 00 08 {march_31} 04 06 A0 0F 00 00",
+        "04 6D 00 08 {june_30} 04 06 9F 0F 00 00",
+        "04 6D 00 08 {september_30} 04 06 D0 07 00 00",
+        end_records,
+      ],
+      "1000,5000,,kWh,the total went down on 2026-06-30",
+    ),
+    (
+      [start_records, saved_on(september_30, 6000), end_records],
+      "1000,5000,,kWh,the total went down on 2026-12-31",
+    ),
+    ([start_records, reset, saved_on(december_31, 900)], "1000,900,,kWh,the total went down"),
+    ([start_records, reset], "1000,,,kWh,no total for 2026-12-31"),
+  ])
+}
+
+test "only the chosen totals of the period's days, in the start's unit, show a reset"
+    with scenarios {
+  others: List<List<Text>> = [
+    // The total stands still, and June's is 3 MWh.
+    [
+      saved_on(march_31, 1000),
+      "42 6C {june_30} 44 FB 00 1E 00 00 00",
+      saved_on(september_30, 3000),
+    ],
+    [saved_on("3E 3C", 9000), saved_on("61 31", 5)],  // the days before and after the period
+    ["42 6C {june_30} 44 0E 05 00 00 00"],  // GJ
+    [saved_on(june_30, 5), saved_on(june_30, 3000)],  // totals that disagree
+    [saved_on(june_30, 3000), "04 6D 00 08 {june_30} 04 06 05 00 00 00"],  // current beside saved
+    [saved_on(june_30, 0xffff_ffff)],  // negative
+    ["04 6D 00 08 41 32 {saved_on(june_30, 5)}"],  // sent in February
+  ]
+
+  expect_year(others.map(more => (more + [start_records, end_records], "1000,5000,4000,kWh,")))
+}
+
+test "JSON and --energy keep the notes of a reset and of a shared number" with scenarios {
+  input = [
+    answer_from(1, start_records),
+    answer_from(1, saved_on(june_30, 5), status: 4),
+    answer_from(1, saved_on(december_31, 1500)),
+    answer_from(2, "{start_records} 0C 78 11 11 11 11"),
+    answer_from(2, "{end_records} 0C 78 22 22 22 22"),
+  ].join("\n")
+
+  with_tool(() => {
+    expect run_command("-f json {year} --energy GJ", input) == CommandResult {
+      exit_code: 1,
+      stdout: """
+        \{"meter":"00000001","manufacturer":"KAM","medium":"heat (outlet)","from":"2025-12-31","to":"2026-12-31","start":"3.6","end":"5.4","unit":"GJ","note":"the total went down on 2026-06-30"}
+        \{"meter":"00000002","manufacturer":"KAM","medium":"heat (outlet)","from":"2025-12-31","to":"2026-12-31","note":"the fabrication numbers differ"}
+
+        """,
+      stderr: """
+        mbus: meter 00000001, KAM, heat (outlet): no consumption: the total went down on 2026-06-30
+        mbus: meter 00000002, KAM, heat (outlet): no consumption: the fabrication numbers differ
+
+        """,
+    }
+  })
+}
+
+test "without a billing period, a total that can't be billed is still shown" with scenarios {
+  input = answer("04 6D 00 09 4F 36 42 6C 5F 3C 44 06 FF FF FF FF")
+  with_tool(() => {
+    expect run_command("-f csv", input) == CommandResult {
+      stdout: """
+        source,meter,manufacturer,medium,meter_status,record,status,period,storage,tariff,subunit,function,quantity,value,unit,note,raw
+        stdin:1,06855817,KAM,heat (outlet),ok,1,decoded,current,0,0,0,instantaneous,date and time,2026-06-15T09:00,,,04 6D 00 09 4F 36
+        stdin:1,06855817,KAM,heat (outlet),ok,2,decoded,saved,1,0,0,instantaneous,date,2026-12-31,,,42 6C 5F 3C
+        "stdin:1","06855817","KAM","heat (outlet)","ok","3","decoded","saved","1","0","0","instantaneous","energy","-1000","Wh","","44 06 FF FF FF FF"
+
+        """,
+    }
+  })
+}
