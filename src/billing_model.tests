@@ -5,7 +5,10 @@ import ./samples { answer_from }
 
 // These are in the calendar's order.
 pub table Day | iso: Str     | bytes: Str {
+  day_before  | "2025-12-30" | "3E 3C"
   first       | "2025-12-31" | "3F 3C"
+  march       | "2026-03-31" | "5F 33"
+  june        | "2026-06-30" | "5E 36"
   last        | "2026-12-31" | "5F 3C"
   day_after   | "2027-01-01" | "61 31"
 }
@@ -190,6 +193,17 @@ fn figures(own: [Sent], energy: Str?) -> List<Text> {
   if ends[0].unit != unit { return ["", "", "", "", "the units differ"] }
   if end < start {
     return cells([start, end, none], unit, energy) + ["the total went down"]
+  }
+
+  var earlier = List<Int>()
+  for day in [Day.first, :march, :june, :last] {
+    totals = used(own, day)
+    if complaint(totals, day) is not none or totals[0].unit != unit { continue }
+    if earlier.any(total => totals[0].thousandths < total) {
+      return cells([start, end, none], unit, energy) + ["the total went down on {day.iso}"]
+    }
+
+    earlier.push(totals[0].thousandths)
   }
 
   note = if own.any(sent => sent.has_low_power) { "check the meter's status" } else { "" }

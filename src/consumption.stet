@@ -46,6 +46,11 @@ pub fn balance(totals: [Total], period: BillingPeriod) -> Balance {
       and used.coefficient.value() >= 0
   }
 
+  // A meter whose total fell during the period gets no consumption.
+  claim if result.outcome is :consumed(_) and result.start is some(start) {
+    every day: Date { not falls_on(day, start.unit, period, totals) }
+  }
+
   // Nothing is guessed: a figure that's shown was sent for that very day.
   claim if result.start is some(start) { was_sent(start, period.from, totals) }
   claim if result.end is some(end) { was_sent(end, period.to, totals) }
@@ -145,6 +150,24 @@ spec fn is_problem_for(problem: Problem, day: Date, totals: [Total]) -> Bool {
       is_used(a, day, totals) and is_used(b, day, totals) and a.amount != b.amount
     }
     else => false
+  }
+}
+
+// Whether it's the total that's chosen for one of the period's days, and has this unit.
+spec fn is_compared(total: Total, unit: Str, period: BillingPeriod, totals: [Total]) -> Bool {
+  period.from <= total.stamp.day <= period.to
+    and total.amount.unit == unit
+    and is_total_for(total.amount, total.stamp.day, totals)
+}
+
+// Whether this day's total is below that of any earlier day of the period.
+spec fn falls_on(day: Date, unit: Str, period: BillingPeriod, totals: [Total]) -> Bool {
+  any earlier in totals, later in totals {
+    is_compared(earlier, unit, period, totals)
+      and is_compared(later, unit, period, totals)
+      and earlier.stamp.day < day
+      and later.stamp.day == day
+      and later.amount.number.is_below(earlier.amount.number)
   }
 }
 

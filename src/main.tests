@@ -1,7 +1,7 @@
 // These tests run the real main on a simulated machine.
 import csv
 import server/scenarios { CommandResult, run_command, start_command, write_file }
-import ./billing_model { Code, Sender, Sent, Serials, Slot, Steps, When }
+import ./billing_model { Code, Sender, Sent, Serials, Slot, Steps, Storage, When }
 import ./hex
 import ./samples { answer, answer_from, documented, framed }
 
@@ -620,6 +620,22 @@ test "any capture's energies are converted as the model's are" (
   unit: energy.Unit,
 ) with scenarios {
   expect_billed([both_days(:heat, code, start, end)] + others, unit.symbol)
+}
+
+// Each of these is a telegram of the same meter with one sound total, so most of them have a say.
+type FurtherTotals = List<(Storage, Code, Steps, When)> where 2 <= it.size <= 10
+
+test "any totals between the two days stop a bill as they do the model's" (
+  start: Steps,
+  end: Steps,
+  further: FurtherTotals,
+) with scenarios {
+  others = further.map(((storage, code, steps, when)) => {
+    slots = [Slot { storage, code, steps, when, flaw: none }]
+    Sent { sender: :heat, has_low_power: false, slots }
+  })
+
+  expect_billed([both_days(:heat, :kilowatt_hours, min(start, end), max(start, end))] + others)
 }
 
 type SerialsOfEach = List<Serials> where 2 <= it.size <= 4
