@@ -20,7 +20,8 @@ None.
 10. A row's unit is the unit of every number in it.
 11. Without `--energy`, no row is converted to a chosen unit.
 12. A bill never uses a total that's negative, or dated after its telegram's own day.
-13. A meter gets no consumption if its fabrication numbers differ.
+13. A meter gets no consumption if its total fell during the period, or its fabrication numbers
+    differ, by README.md's rules.
 
 ## Other rules
 - The code tables stay as they are, following the well-known M-Bus documentation from memory.

@@ -72,7 +72,11 @@ these notes that applies. All but the last leave the consumption empty, and give
 | `no total for DAY`, `totals for DAY disagree` | That day has no total, or those used differ in value or unit. The `--from` day comes first. |
 | `the units differ` | The start and the end can't be subtracted, so neither is shown. |
 | `the total went down` | The end is below the start. |
+| `the total went down on DAY` | That's the first day from the start to the end, both included, whose total is below an earlier one, however little. The start and the end are shown. |
 | `check the meter's status` | One of the meter's telegrams, of any day, has a status other than ok. |
+
+Each day between the two has its total chosen as the start and the end are. A day is passed over if
+its totals disagree, or its unit isn't the start's.
 
 A telegram's fabrication number is its first that counts, as a total or a date does, and has
 storage 0. They're compared as the readings show them. A telegram with none has no say.
@@ -80,8 +84,8 @@ storage 0. They're compared as the readings show them. A telegram with none has 
 There are three limits:
 - **Another day's total is never taken, however near.** A meter that saves its total at 00:00 on
   1 January has none saved for 31 December, so name the days that the meter uses.
-- **A reset between the two days can go unseen.** If the meter was reset or rolled over, and its
-  total has since reached the start again, the consumption is too low and no note says so.
+- **A reset that no captured day shows goes unseen.** If the meter was reset or rolled over, and its
+  total had caught up by the next captured day, the consumption is too low and no note says so.
 - **Two meters that share a number go unseen without fabrication numbers.** Unless both send one,
   they're billed as one meter.
 

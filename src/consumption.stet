@@ -5,6 +5,35 @@ import ./totals { Amount, Total }
 
 pub data BillingPeriod { from: Date, to: Date } where from < to
 
+pub fn BillingPeriod.includes(self, day: Date) -> Bool { @from <= day <= @to }
+
+// The highest rank among a day's totals, and their amount at that rank, unless they disagree.
+data Choice { rank: (Bool, Int), amount: Amount? }
+
+// A meter's totals. Only one is kept for each day, so that frequent captures take no more memory.
+pub type History { choices: Map<Date, Choice>, pub readonly totals: ProofOnly<List<Total>> }
+  claim every day: Date { is_choice_for(@choices.get(day), day, @totals) }
+
+pub fn History.new() -> History {
+  claim result.totals.is_empty()
+
+  History { choices: Map(), totals: proof_only([]) }
+}
+
+pub fn History.add(edit self, total: Total) {
+  claim @totals == old @totals + [total]
+
+  offered = Choice { rank: rank(total), amount: total.amount }
+  edit choice = @choices.get_or_insert(total.stamp.day, offered)
+  if offered.rank > choice.rank {
+    choice = offered
+  } else if offered.rank == choice.rank and offered.amount != choice.amount {
+    choice.amount = none
+  }
+
+  @totals = proof_only(@totals + [total])
+}
+
 // Why there's no consumption.
 pub type Problem =
   | fabrication_numbers_differ
@@ -12,6 +41,7 @@ pub type Problem =
   | disagreement(Date)
   | units_differ
   | went_down
+  | went_down_on(Date)
 
 pub Problem is Shown {
   fn text(self) -> Text {
@@ -21,6 +51,7 @@ pub Problem is Shown {
       :disagreement(day) => "totals for {day} disagree"
       :units_differ => "the units differ"
       :went_down => "the total went down"
+      :went_down_on(day) => "the total went down on {day}"
     }
   }
 }
@@ -35,7 +66,9 @@ pub data Balance { start: Amount?, end: Amount?, outcome: Outcome }
 // The unit of all of its numbers, if it has any.
 pub fn Balance.unit(self) -> Str? { @start?.unit else @end?.unit }
 
-pub fn balance(totals: [Total], period: BillingPeriod) -> Balance {
+pub fn balance(history: History, period: BillingPeriod) -> Balance {
+  spec totals = history.totals
+
   // A consumption is the last day's total minus the first day's, and is never negative.
   claim if result.outcome is :consumed(used) {
     (result.start, result.end) is (some(start), some(end))
@@ -56,9 +89,11 @@ pub fn balance(totals: [Total], period: BillingPeriod) -> Balance {
   claim if result.end is some(end) { was_sent(end, period.to, totals) }
 
   // If both days have a total, nothing else stands in the way.
-  claim every start: Amount, end: Amount {
-    if is_total_for(start, period.from, totals) and is_total_for(end, period.to, totals) {
-      is_balance_between(result, start, end)
+  claim every start: Amount, end: Amount, fall: Date? {
+    if is_total_for(start, period.from, totals)
+        and is_total_for(end, period.to, totals)
+        and is_first_fall(fall, start.unit, period, totals) {
+      is_balance_between(result, start, end, fall)
     }
   }
 
@@ -77,17 +112,17 @@ pub fn balance(totals: [Total], period: BillingPeriod) -> Balance {
     }
   }
 
-  (first, last) = (total_for(period.from, totals), total_for(period.to, totals))
+  (first, last) = (history.total_for(period.from), history.total_for(period.to))
   match (first, last) {
-    (:found(start), :found(end)) => between(start, end)
+    (:found(start), :found(end)) => between(start, end, history.first_fall(start.unit, period))
     (:found(start), :unknown(problem)) => Balance { start, end: none, outcome: :unknown(problem) }
     (:unknown(problem), :found(end)) => Balance { start: none, end, outcome: :unknown(problem) }
     (:unknown(problem), _) => Balance { start: none, end: none, outcome: :unknown(problem) }
   }
 }
 
-fn between(start: Amount, end: Amount) -> Balance {
-  claim is_balance_between(result, start, end)
+fn between(start: Amount, end: Amount, fall: Date?) -> Balance {
+  claim is_balance_between(result, start, end, fall)
 
   if start.unit != end.unit {
     return Balance { start: none, end: none, outcome: :unknown(:units_differ) }
@@ -100,27 +135,68 @@ fn between(start: Amount, end: Amount) -> Balance {
     return Balance { start, end, outcome: :unknown(:went_down) }
   }
 
+  if fall is some(day) {
+    return Balance { start, end, outcome: :unknown(:went_down_on(day)) }
+  }
+
   Balance { start, end, outcome: :consumed(difference) }
 }
 
 type DayTotal = found(Amount) | unknown(Problem)
 
-fn total_for(day: Date, totals: [Total]) -> DayTotal {
+fn History.total_for(self, day: Date) -> DayTotal {
   claim match result {
-    :found(amount) => is_total_for(amount, day, totals)
-    :unknown(problem) => is_problem_for(problem, day, totals)
+    :found(amount) => is_total_for(amount, day, @totals)
+    :unknown(problem) => is_problem_for(problem, day, @totals)
   }
 
-  of_day = totals.filter(total => total.stamp.day == day)
-  best = of_day.max_by(total => rank(total)) else return :unknown(:no_total(day))
-  agree = of_day.all(total => rank(total) != rank(best) or total.amount == best.amount)
-  if agree { :found(best.amount) } else { :unknown(:disagreement(day)) }
+  choice = @choices.get(day) else return :unknown(:no_total(day))
+  if choice.amount is some(amount) { :found(amount) } else { :unknown(:disagreement(day)) }
+}
+
+// The first day of the period whose total in this unit is below an earlier one.
+fn History.first_fall(self, unit: Str, period: BillingPeriod) -> Date? {
+  claim is_first_fall(result, unit, period, @totals)
+
+  var highest: Number? = none
+  for day in @choices.keys().sorted() {
+    if period.includes(day) and @total_for(day) is :found(amount) and amount.unit == unit {
+      if highest is some(earlier) and amount.number.minus(earlier).coefficient.sign() < 0 {
+        return day
+      }
+
+      highest = amount.number
+    }
+  }
+
+  none
 }
 
 // A day's totals of the highest rank are the ones that are used. Saved ones all rank alike, and
 // above every current one.
 fn rank(total: Total) -> (Bool, Int) {
   if total.is_saved { (true, 0) } else { (false, total.stamp.second) }
+}
+
+spec fn is_choice_for(choice: Choice?, day: Date, totals: [Total]) -> Bool {
+  chosen = choice else return is_problem_for(:no_total(day), day, totals)
+  (any total in totals { total.stamp.day == day and rank(total) == chosen.rank })
+    and (every total in totals {
+      if total.stamp.day == day { rank(total) <= chosen.rank }
+    })
+    and if chosen.amount is some(amount) {
+      every total in totals {
+        if total.stamp.day == day and rank(total) == chosen.rank { total.amount == amount }
+      }
+    } else {
+      any a in totals, b in totals {
+        a.stamp.day == day
+          and b.stamp.day == day
+          and rank(a) == chosen.rank
+          and rank(b) == chosen.rank
+          and a.amount != b.amount
+      }
+    }
 }
 
 spec fn was_sent(amount: Amount, day: Date, totals: [Total]) -> Bool {
@@ -171,7 +247,13 @@ spec fn falls_on(day: Date, unit: Str, period: BillingPeriod, totals: [Total]) -
   }
 }
 
-spec fn is_balance_between(balance: Balance, start: Amount, end: Amount) -> Bool {
+spec fn is_first_fall(fall: Date?, unit: Str, period: BillingPeriod, totals: [Total]) -> Bool {
+  (fall is not some(named) or falls_on(named, unit, period, totals)) and every day: Date {
+    if falls_on(day, unit, period, totals) { fall is some(first) and first <= day }
+  }
+}
+
+spec fn is_balance_between(balance: Balance, start: Amount, end: Amount, fall: Date?) -> Bool {
   if start.unit != end.unit {
     return (balance.start, balance.end, balance.outcome) is (none, none, :unknown(:units_differ))
   }
@@ -180,6 +262,8 @@ spec fn is_balance_between(balance: Balance, start: Amount, end: Amount) -> Bool
     and balance.end == end
     and if end.number.is_below(start.number) {
       balance.outcome is :unknown(:went_down)
+    } else if fall is some(day) {
+      balance.outcome == :unknown(:went_down_on(day))
     } else {
       balance.outcome is :consumed(used)
         and used.is_difference(end.number, start.number)
@@ -188,8 +272,9 @@ spec fn is_balance_between(balance: Balance, start: Amount, end: Amount) -> Bool
     }
 }
 
-pub proof fn order_and_repeats_are_ignored(a: [Total], b: [Total], period: BillingPeriod) {
-  require every total in a { b.has(total) }, every total in b { a.has(total) }
+pub proof fn order_and_repeats_are_ignored(a: History, b: History, period: BillingPeriod) {
+  require every total in a.totals { b.totals.has(total) },
+    every total in b.totals { a.totals.has(total) }
 
   claim if balance(a, period) returns one and balance(b, period) returns other { one == other }
 
@@ -197,8 +282,9 @@ pub proof fn order_and_repeats_are_ignored(a: [Total], b: [Total], period: Billi
   same_totals_settle_a_day_alike(a, b, period.to)
 }
 
-proof fn same_totals_settle_a_day_alike(a: [Total], b: [Total], day: Date) {
-  require every total in a { b.has(total) }, every total in b { a.has(total) }
+proof fn same_totals_settle_a_day_alike(a: History, b: History, day: Date) {
+  require every total in a.totals { b.totals.has(total) },
+    every total in b.totals { a.totals.has(total) }
 
-  claim total_for(day, a) == total_for(day, b)
+  claim a.total_for(day) == b.total_for(day)
 }

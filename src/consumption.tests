@@ -23,16 +23,22 @@ fn shown(amount: Amount?) -> Text {
   if amount is some(known) { "{known.number} {known.unit}" } else { "?" }
 }
 
+fn history_of(totals: [Total]) -> History {
+  var history = History()
+  for total in totals { history.add(total) }
+  history
+}
+
 fn expect_balance(totals: [Total], expected: Str) {
   period = BillingPeriod { from: day(first), to: day(last) }
-  result = balance(totals, period)
+  result = balance(history_of(totals), period)
   outcome = match result.outcome {
     :consumed(amount) => "{amount}"
     :unknown(problem) => "{problem}"
   }
 
   expect "{shown(result.start)} to {shown(result.end)}: {outcome}" == expected
-  expect balance(totals.reversed() + totals, period) == result
+  expect balance(history_of(totals.reversed() + totals), period) == result
 }
 
 test "the consumption is the end minus the start, with no trailing zeros" {
@@ -74,4 +80,25 @@ test "the first problem that applies is given" {
   expect_balance([saved(first, 1), saved(first, 2)], "? to ?: totals for 2025-12-31 disagree")
   expect_balance([saved(first, 20), saved(last, 10, "GJ")], "? to ?: the units differ")
   expect_balance([saved(first, 20), saved(last, 19)], "2 kWh to 1.9 kWh: the total went down")
+}
+
+test "a fall is seen across days that are passed over, and however small it is" {
+  ends: List<Total> = [saved(first, 10), saved("2026-01-01", 30), saved(last, 50)]
+  passed_over = [saved("2026-02-01", 1, "GJ"), saved("2026-03-01", 1), saved("2026-03-01", 2)]
+  var almost_three = saved("2026-04-01", 0)
+  almost_three.amount.number = Number {
+    coefficient: Integer.from_int(10).pow(40).mul_int(3).sub_int(1),
+    exponent: -40,
+  }
+
+  expect_balance(ends + passed_over, "1 kWh to 5 kWh: 4")
+  expect_balance(
+    ends + passed_over + [almost_three],
+    "1 kWh to 5 kWh: the total went down on 2026-04-01",
+  )
+}
+
+test "a day's repeated and outranked totals aren't kept" {
+  totals = [current(last, 1, 10), current(last, 2, 20), saved(last, 30), saved(last, 30)]
+  expect history_of(totals).choices.values().map(choice => shown(choice.amount)) == ["3 kWh"]
 }

@@ -1,5 +1,5 @@
 // Gathers what each meter's telegrams say about a billing period.
-import ./consumption { Balance, BillingPeriod }
+import ./consumption { Balance, BillingPeriod, History }
 import ./header
 import ./telegram { Telegram }
 import ./totals { Total }
@@ -8,10 +8,9 @@ pub data Meter { id: Text, manufacturer: Text, medium: Text }
 
 Meter is Ordered
 
-// Only the totals of the period's two days are kept, and each just once, so that a year of captures
-// takes little memory.
+// Its history has only the period's days.
 type Account {
-  totals: Set<Total> = Set(),
+  history: History = History(),
   fabrication_numbers: Set<Text> = Set(),
   has_bad_status: Bool = false,
 }
@@ -26,13 +25,13 @@ pub fn Ledger.add(edit self, telegram: Telegram) {
     @accounts.has(owner) == ((old @accounts).has(owner) or owner.sent(telegram))
   }
 
-  // The two days' totals go to the meter that sent them and to no other, and none is lost.
+  // The period's totals go to the meter that sent them and to no other, and none is lost.
   claim every owner: Meter, total: Total {
     @holds(owner, total)
       == ((old self).holds(owner, total)
         or (owner.sent(telegram)
           and totals.of(telegram).has(total)
-          and (total.stamp.day == @period.from or total.stamp.day == @period.to)))
+          and @period.from <= total.stamp.day <= @period.to))
   }
 
   claim every owner: Meter {
@@ -54,14 +53,11 @@ pub fn Ledger.add(edit self, telegram: Telegram) {
     medium: header.medium_name(sender.medium),
   }
 
-  kept = totals.of(telegram).filter(total => {
-    total.stamp.day == @period.from or total.stamp.day == @period.to
-  })
-
+  kept = totals.of(telegram).filter(total => @period.includes(total.stamp.day))
   edit account = @accounts.get_or_insert(meter, Account {})
   if sender.status != 0 { account.has_bad_status = true }
   if totals.fabrication_number(telegram) is some(number) { account.fabrication_numbers.add(number) }
-  account.totals.extend(kept)
+  for total in kept { account.history.add(total) }
 }
 
 pub data Row { meter: Meter, balance: Balance, has_bad_status: Bool }
@@ -77,7 +73,7 @@ pub fn Ledger.rows(self) -> List<Row> {
         row.balance
           is Balance { start: none, end: none, outcome: :unknown(:fabrication_numbers_differ) }
       } else {
-        row.balance == consumption.balance(own.totals.keys(), @period)
+        row.balance == consumption.balance(own.history, @period)
       }
   }
 
@@ -86,7 +82,7 @@ pub fn Ledger.rows(self) -> List<Row> {
     balance = if account.fabrication_numbers.size > 1 {
       Balance { start: none, end: none, outcome: :unknown(:fabrication_numbers_differ) }
     } else {
-      consumption.balance(account.totals.keys(), @period)
+      consumption.balance(account.history, @period)
     }
 
     Row { meter, balance, has_bad_status: account.has_bad_status }
@@ -100,7 +96,7 @@ spec fn Meter.sent(self, telegram: Telegram) -> Bool {
 }
 
 spec fn Ledger.holds(self, meter: Meter, total: Total) -> Bool {
-  @accounts.get(meter) is some(account) and account.totals.has(total)
+  @accounts.get(meter) is some(account) and account.history.totals.has(total)
 }
 
 spec fn Ledger.has_bad_status(self, meter: Meter) -> Bool {

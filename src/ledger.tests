@@ -65,7 +65,13 @@ test "any status but ok marks its own meter, even in a telegram with no total" {
   expect ledger_of(lines).rows().map(row => row.has_bad_status) == [true, false]
 }
 
-test "other days' totals and repeated ones aren't kept" {
-  lines = [answer_from(1, start), answer_from(1, "01 06 0C 02 6C 4F 36 {start}")]
-  expect ledger_of(lines).accounts.values().map(account => account.totals.size) == [1]
+test "the totals of days outside the period aren't kept" {
+  ledger = ledger_of([answer_from(1, "41 06 0A 42 6C 3E 3C 01 06 0C 02 6C 61 31")])
+  wider = BillingPeriod {
+    from: Date { year: 2025, month: 12, day: 30 },
+    to: Date { year: 2027, month: 1, day: 1 },
+  }
+
+  balance = consumption.balance(ledger.accounts.values()[0].history, wider)
+  expect balance.start is none and balance.end is none
 }
