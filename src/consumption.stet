@@ -158,18 +158,56 @@ fn History.total_for(self, day: Date) -> DayTotal {
 fn History.first_fall(self, unit: Str, period: BillingPeriod) -> Date? {
   claim is_first_fall(result, unit, period, @totals)
 
+  prove every day: Date {
+    falls_on(day, unit, period, @totals) == @falls_on(day, unit, period)
+  } by {
+    choices_show_every_fall(self, day, unit, period)
+  }
+
+  days = @choices.keys().sorted()
+  prove every day: Date {
+    if @falls_on(day, unit, period) { days.has(day) }
+  }
+
   var highest: Number? = none
-  for day in @choices.keys().sorted() {
-    if period.includes(day) and @total_for(day) is :found(amount) and amount.unit == unit {
-      if highest is some(earlier) and amount.number.minus(earlier).coefficient.sign() < 0 {
+  for at, day in days {
+    invariant every n in 0..at { not @falls_on(days[n], unit, period) }
+    invariant highest is none or any n in 0..at { @compared(days[n], unit, period) == highest }
+    invariant every n in 0..at {
+      if @compared(days[n], unit, period) is some(earlier) {
+        highest is some(top) and not top.is_below(earlier)
+      }
+    }
+
+    total = @compared(day, unit, period) else continue
+    if highest is some(top) {
+      if total.is_less_than(top) {
+        prove every n in 0..at { days[n] < day }
+        prove @falls_on(day, unit, period)
+        prove every other: Date {
+          if @falls_on(other, unit, period) { day <= other }
+        }
+
         return day
       }
 
-      highest = amount.number
+      prove every earlier: Number {
+        if total.is_below(earlier) { top.is_below(earlier) }
+      } by {
+        number.below_is_an_order(total, top, earlier)
+      }
     }
+
+    highest = total
   }
 
   none
+}
+
+// The day's total, unless it's passed over.
+fn History.compared(self, day: Date, unit: Str, period: BillingPeriod) -> Number? {
+  :found(amount) = @total_for(day) else return none
+  if period.includes(day) and amount.unit == unit { amount.number } else { none }
 }
 
 // A day's totals of the highest rank are the ones that are used. Saved ones all rank alike, and
@@ -247,6 +285,13 @@ spec fn falls_on(day: Date, unit: Str, period: BillingPeriod, totals: [Total]) -
   }
 }
 
+// The same as `falls_on`, once each day's total has been chosen.
+spec fn History.falls_on(self, day: Date, unit: Str, period: BillingPeriod) -> Bool {
+  @compared(day, unit, period) is some(later) and any other: Date {
+    other < day and @compared(other, unit, period) is some(earlier) and later.is_below(earlier)
+  }
+}
+
 spec fn is_first_fall(fall: Date?, unit: Str, period: BillingPeriod, totals: [Total]) -> Bool {
   (fall is not some(named) or falls_on(named, unit, period, totals)) and every day: Date {
     if falls_on(day, unit, period, totals) { fall is some(first) and first <= day }
@@ -280,6 +325,7 @@ pub proof fn order_and_repeats_are_ignored(a: History, b: History, period: Billi
 
   same_totals_settle_a_day_alike(a, b, period.from)
   same_totals_settle_a_day_alike(a, b, period.to)
+  if a.total_for(period.from) is :found(start) { same_totals_fall_alike(a, b, start.unit, period) }
 }
 
 proof fn same_totals_settle_a_day_alike(a: History, b: History, day: Date) {
@@ -287,4 +333,41 @@ proof fn same_totals_settle_a_day_alike(a: History, b: History, day: Date) {
     every total in b.totals { a.totals.has(total) }
 
   claim a.total_for(day) == b.total_for(day)
+}
+
+proof fn same_totals_fall_alike(a: History, b: History, unit: Str, period: BillingPeriod) {
+  require every total in a.totals { b.totals.has(total) },
+    every total in b.totals { a.totals.has(total) }
+
+  claim if a.first_fall(unit, period) returns one and b.first_fall(unit, period) returns other {
+    one == other
+  }
+
+  prove every total: Total {
+    is_compared(total, unit, period, a.totals) == is_compared(total, unit, period, b.totals)
+  }
+
+  prove every day: Date {
+    falls_on(day, unit, period, a.totals) == falls_on(day, unit, period, b.totals)
+  }
+}
+
+proof fn choices_show_every_fall(history: History, day: Date, unit: Str, period: BillingPeriod) {
+  claim falls_on(day, unit, period, history.totals) == history.falls_on(day, unit, period)
+
+  prove every total in history.totals {
+    if is_compared(total, unit, period, history.totals) {
+      history.compared(total.stamp.day, unit, period) == total.amount.number
+    }
+  }
+
+  prove every other: Date {
+    if history.compared(other, unit, period) is some(chosen) {
+      any total in history.totals {
+        is_compared(total, unit, period, history.totals)
+          and total.stamp.day == other
+          and total.amount.number == chosen
+      }
+    }
+  }
 }

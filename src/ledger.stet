@@ -15,6 +15,15 @@ type Account {
   has_bad_status: Bool = false,
 }
 
+// Whether several meters have sent telegrams under this one's number.
+fn Account.is_shared(self) -> Bool {
+  claim result == any one in @fabrication_numbers, other in @fabrication_numbers { one != other }
+
+  spec numbers = @fabrication_numbers.keys()
+  prove if numbers.size > 1 { numbers[0] != numbers[1] }
+  @fabrication_numbers.size > 1
+}
+
 pub type Ledger { pub readonly period: BillingPeriod, accounts: Map<Meter, Account> }
 
 pub fn Ledger.new(period: BillingPeriod) -> Ledger { Ledger { period, accounts: Map() } }
@@ -57,7 +66,12 @@ pub fn Ledger.add(edit self, telegram: Telegram) {
   edit account = @accounts.get_or_insert(meter, Account {})
   if sender.status != 0 { account.has_bad_status = true }
   if totals.fabrication_number(telegram) is some(number) { account.fabrication_numbers.add(number) }
-  for total in kept { account.history.add(total) }
+  spec before = account.history.totals
+  for at, total in kept {
+    invariant account.history.totals == before + kept[..at]
+
+    account.history.add(total)
+  }
 }
 
 pub data Row { meter: Meter, balance: Balance, has_bad_status: Bool }
@@ -69,7 +83,7 @@ pub fn Ledger.rows(self) -> List<Row> {
   claim every row in result {
     @accounts.get(row.meter) is some(own)
       and row.has_bad_status == own.has_bad_status
-      and if own.has_different_fabrication_numbers() {
+      and if own.is_shared() {
         row.balance
           is Balance { start: none, end: none, outcome: :unknown(:fabrication_numbers_differ) }
       } else {
@@ -79,7 +93,7 @@ pub fn Ledger.rows(self) -> List<Row> {
 
   @accounts.keys().sorted().map(meter => {
     account = @accounts[meter]
-    balance = if account.fabrication_numbers.size > 1 {
+    balance = if account.is_shared() {
       Balance { start: none, end: none, outcome: :unknown(:fabrication_numbers_differ) }
     } else {
       consumption.balance(account.history, @period)
@@ -105,8 +119,4 @@ spec fn Ledger.has_bad_status(self, meter: Meter) -> Bool {
 
 spec fn Ledger.has_fabrication_number(self, meter: Meter, number: Str) -> Bool {
   @accounts.get(meter) is some(account) and account.fabrication_numbers.has(number)
-}
-
-spec fn Account.has_different_fabrication_numbers(self) -> Bool {
-  any one in @fabrication_numbers, other in @fabrication_numbers { one != other }
 }

@@ -40,6 +40,13 @@ pub fn Number.minus(self, other: Number) -> Number {
   Number { coefficient: @coefficient_for(exponent).sub(other.coefficient_for(exponent)), exponent }
 }
 
+pub fn Number.is_less_than(self, other: Number) -> Bool {
+  claim result == @is_below(other)
+
+  exponent = min(@exponent, other.exponent)
+  @coefficient_for(exponent).compare(other.coefficient_for(exponent)) < 0
+}
+
 // Returns none if the quotient would need more places than this number has.
 pub fn Number.times_fraction(self, numerator: Int, denominator: Int) -> Number? {
   require denominator > 0
@@ -187,6 +194,25 @@ proof fn smaller_steps(number: Number, step: Int, smaller: Int) {
   claim number.in_steps_of(smaller) == number.in_steps_of(step) * big.power(10, step - smaller)
 
   big.exponents_add(10, number.exponent - step, step - smaller)
+}
+
+// If a is below c, any number is above a or below c.
+pub proof fn below_is_an_order(a: Number, b: Number, c: Number) {
+  claim if a.is_below(c) { a.is_below(b) or b.is_below(c) }
+
+  step = min(a.exponent, min(b.exponent, c.exponent))
+  below_at_any_step(a, b, step)
+  below_at_any_step(b, c, step)
+  below_at_any_step(a, c, step)
+}
+
+proof fn below_at_any_step(a: Number, b: Number, step: Int) {
+  require step <= a.exponent, step <= b.exponent
+
+  claim a.is_below(b) == (a.in_steps_of(step) < b.in_steps_of(step))
+
+  smaller_steps(a, min(a.exponent, b.exponent), step)
+  smaller_steps(b, min(a.exponent, b.exponent), step)
 }
 
 proof fn fraction_at_any_step(a: Number, b: Number, numerator: Int, denominator: Int, step: Int) {

@@ -51,10 +51,24 @@ pub fn of(telegram: Telegram) -> List<Total> {
   }
 
   today = own_day(records)
-  records.filter_map(record => {
-    total = try total_in(record, quantity, records)
-    if today is some(day) and total.stamp.day > day { none } else { total }
-  })
+  prove every day: Date {
+    has_come(day, telegram.entries) == (today is not some(latest) or day <= latest)
+  } by {
+    days_come_up_to_own_day(day, today, telegram.entries, records)
+  }
+
+  var found = records.filter_map(record => total_in(record, quantity, records))
+  prove every entry in telegram.entries, stamp: Stamp {
+    if is_billed(entry, telegram.header.medium)
+        and is_stamp_for(stamp, storage_of(entry), telegram.entries) {
+      any total in found {
+        is_total_in(total, entry, telegram) and total.stamp.day == stamp.day
+      }
+    }
+  }
+
+  if today is some(day) { found.retain(total => total.stamp.day <= day) }
+  found
 }
 
 // The first that counts and has storage 0, as the readings show it.
@@ -82,6 +96,8 @@ table billed_quantity(medium: u8) -> Str {
 
 // The records that count. Beside an undecoded clock, nothing in storage 0 can give or get a date.
 fn datable_records(entries: [Entry]) -> List<Counted> {
+  claim are_kept_from(result, entries)
+
   var records = entries.filter_map(entry => counted(entry))
   if entries.any(entry => entry.outcome is :undecoded(_) and is_clock(entry)) {
     records.retain(record => record.storage != 0)
@@ -153,7 +169,11 @@ fn stamp_for(storage: u64, records: [Counted]) -> Stamp? {
 }
 
 // The latest day that storage 0 names, whether or not its dates agree.
-fn own_day(records: [Counted]) -> Date? { stamps_in(0, records).map(stamp => stamp.day).max() }
+fn own_day(records: [Counted]) -> Date? {
+  claim is_own_day(result, records)
+
+  stamps_in(0, records).map(stamp => stamp.day).max()
+}
 
 fn stamps_in(storage: u64, records: [Counted]) -> List<Stamp> {
   records.filter_map(record => {
@@ -292,11 +312,34 @@ spec fn is_stamp_among(stamp: Stamp, storage: u64, records: [Counted]) -> Bool {
     }
 }
 
+spec fn is_own_day(today: Date?, records: [Counted]) -> Bool {
+  (today is none or any record in records {
+    record.storage == 0 and stamp_in(record.reading.value)?.day == today
+  })
+    and every record in records {
+      if record.storage == 0 and stamp_in(record.reading.value) is some(stamp) {
+        today is some(latest) and stamp.day <= latest
+      }
+    }
+}
+
 spec fn is_kept_from(record: Counted, entry: Entry) -> Bool {
   counts(entry)
     and record.storage == storage_of(entry)
     and entry.outcome is :decoded(sent)
     and record.reading == sent
+}
+
+spec fn are_kept_from(records: [Counted], entries: [Entry]) -> Bool {
+  (every record in records {
+    (record.storage != 0 or not has_undecoded_clock(entries))
+      and any entry in entries { is_kept_from(record, entry) }
+  })
+    and every entry in entries {
+      if counts(entry) and (storage_of(entry) != 0 or not has_undecoded_clock(entries)) {
+        any record in records { is_kept_from(record, entry) }
+      }
+    }
 }
 
 proof fn only_counted_records_date(
@@ -305,15 +348,13 @@ proof fn only_counted_records_date(
   entries: [Entry],
   records: [Counted],
 ) {
-  require every record in records {
-    any entry in entries { is_kept_from(record, entry) }
-  }
-
-  require every entry in entries {
-    if counts(entry) {
-      any record in records { is_kept_from(record, entry) }
-    }
-  }
+  require are_kept_from(records, entries)
 
   claim is_stamp_among(stamp, storage, records) == is_stamp_for(stamp, storage, entries)
+}
+
+proof fn days_come_up_to_own_day(day: Date, today: Date?, entries: [Entry], records: [Counted]) {
+  require are_kept_from(records, entries), is_own_day(today, records)
+
+  claim has_come(day, entries) == (today is not some(latest) or day <= latest)
 }
