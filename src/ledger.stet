@@ -19,8 +19,6 @@ type Account {
 fn Account.is_shared(self) -> Bool {
   claim result == any one in @fabrication_numbers, other in @fabrication_numbers { one != other }
 
-  spec numbers = @fabrication_numbers.keys()
-  prove if numbers.size > 1 { numbers[0] != numbers[1] }
   @fabrication_numbers.size > 1
 }
 

@@ -201,6 +201,8 @@ pub proof fn below_is_an_order(a: Number, b: Number, c: Number) {
   claim if a.is_below(c) { a.is_below(b) or b.is_below(c) }
 
   step = min(a.exponent, min(b.exponent, c.exponent))
+
+  // At a step that's small enough for all three, each comparison is of whole numbers.
   below_at_any_step(a, b, step)
   below_at_any_step(b, c, step)
   below_at_any_step(a, c, step)
