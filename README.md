@@ -178,16 +178,21 @@ steps that are only tested:
   value or unit.
 
 **A billing period**
-- A telegram's totals are just its volumes or energies that count and can be dated, as described
-  above. Each has its own record's exact value in the converted unit, and the latest time that its
-  storage number's dates give. Which codes are energies, volumes and dates, and which media are
-  water, is only tested.
-- A telegram's totals for the two days, and its status, go to the meter that its header names and to
-  no other. Each meter gets one row, which is worked out from its own totals alone.
+- A telegram's totals are just its volumes or energies that the rules above allow. So none is
+  negative or dated after its telegram's own day, and none is current if a clock is undecoded. Each
+  has its own record's exact value in the converted unit, and the latest time that its storage
+  number's dates give. Which codes are energies, volumes, dates and fabrication numbers, and which
+  media are water, is only tested.
+- A telegram's totals for the period's days, its status and its fabrication number go to the meter
+  that its header names and to no other. Each meter gets one row, which is worked out from those alone.
+- If two of a meter's telegrams have different fabrication numbers, its row has that reason and no
+  numbers. Otherwise the next two rules apply.
 - A start or an end that's shown was sent for that very day, and is the one that the rules above
   choose. If both days have one in the same unit, and it didn't go down, the consumption is exactly
   the end minus the start. Otherwise there's none, with the first reason that applies. It's never
   negative.
+- There's no consumption if a day's chosen total in the start's unit is below that of any earlier
+  day of the period. A day that's named for going down is the first such day.
 - A meter's start, end, consumption and reason don't depend on the order of its totals, or on one
   being there twice.
 - Converting a row in kWh, GJ or Mcal gives exactly the same energies in the chosen unit, with no
@@ -216,6 +221,6 @@ are checked at run time.
 - **A billing period from end to end.** Generated captures are compared with a separate model's rows
   in CSV, complaints and exit code, and are run again backward, in two files, with a telegram
   repeated. That's done with and without `--energy`. The table and the JSON have examples. A script
-  runs 5,000 meters through each format.
+  runs 5,000 meters through each format, and another finds a reset among 336 days of 1,000 meters.
 
 M-Bus's one-byte checksum can't catch two changes that cancel out.

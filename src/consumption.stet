@@ -11,6 +11,7 @@ pub fn BillingPeriod.includes(self, day: Date) -> Bool { @from <= day <= @to }
 data Choice { rank: (Bool, Int), amount: Amount? }
 
 // A meter's totals. Only one is kept for each day, so that frequent captures take no more memory.
+// The claims speak of all that were added.
 pub type History { choices: Map<Date, Choice>, pub readonly totals: ProofOnly<List<Total>> }
   claim every day: Date { is_choice_for(@choices.get(day), day, @totals) }
 
@@ -88,7 +89,7 @@ pub fn balance(history: History, period: BillingPeriod) -> Balance {
   claim if result.start is some(start) { was_sent(start, period.from, totals) }
   claim if result.end is some(end) { was_sent(end, period.to, totals) }
 
-  // If both days have a total, nothing else stands in the way.
+  // If both days have a total, only their units or a fall can stand in the way.
   claim every start: Amount, end: Amount, fall: Date? {
     if is_total_for(start, period.from, totals)
         and is_total_for(end, period.to, totals)
@@ -191,6 +192,7 @@ fn History.first_fall(self, unit: Str, period: BillingPeriod) -> Date? {
         return day
       }
 
+      // A total that isn't below the highest so far isn't below any earlier one.
       prove every earlier: Number {
         if total.is_below(earlier) { top.is_below(earlier) }
       } by {

@@ -8,7 +8,7 @@ pub data Meter { id: Text, manufacturer: Text, medium: Text }
 
 Meter is Ordered
 
-// Its history has only the period's days.
+// Only the period's days are in the history. The other two fields come from telegrams of any day.
 type Account {
   history: History = History(),
   fabrication_numbers: Set<Text> = Set(),
