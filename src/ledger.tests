@@ -1,6 +1,6 @@
 import time { Date }
 import ./hex
-import ./samples { answer_from, framed }
+import ./samples { answer_from, cooling, heat }
 import ./unit_table { UnitTable }
 
 fn ledger_of(lines: [Text]) -> Ledger {
@@ -28,14 +28,14 @@ const start = "41 06 0A 42 6C 3F 3C"  // 10 kWh on 2025-12-31
 const end = "41 06 19 42 6C 5F 3C"    // 25 kWh on 2026-12-31
 
 test "a meter's telegrams are brought together, whatever their version and address" {
-  later = framed("08 09 72 01 00 00 00 2D 2C 07 04 2B 00 00 00 {end}")
+  later = answer_from(1, end, version: 7, address: 9, access_number: 43)
   expect outcomes([later, answer_from(1, start)]) == ["15"]
 }
 
 test "a total never comes from a meter with another number, manufacturer or medium" {
   other = each(
     answer_from(2, end),
-    framed("08 05 72 01 00 00 00 A7 32 08 04 2A 00 00 00 {end}"),
+    answer_from(1, end, manufacturer: :lug),
     answer_from(1, end, medium: 0x0c),
   )
 
@@ -45,10 +45,10 @@ test "a total never comes from a meter with another number, manufacturer or medi
 
 test "meters are sorted as text by number, then manufacturer, then medium" {
   rows = ledger_of([
-    answer_from(10, "", medium: 0x0a),
-    framed("08 05 72 09 00 00 00 A7 32 08 0A 2A 00 00 00"),
-    answer_from(9, "", medium: 0x04),
-    answer_from(9, "", medium: 0x0a),
+    answer_from(10, "", medium: cooling),
+    answer_from(9, "", medium: cooling, manufacturer: :lug),
+    answer_from(9, "", medium: heat),
+    answer_from(9, "", medium: cooling),
   ]).rows()
 
   expect rows.map(row => "{row.meter.id} {row.meter.manufacturer} {row.meter.medium}") == [

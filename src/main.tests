@@ -3,7 +3,7 @@
 import csv
 import server/scenarios { CommandResult, run_command, start_command, write_file }
 import ./hex
-import ./samples { answer, documented, framed }
+import ./samples { answer, answer_from, documented }
 
 pub fn with_tool(scene: fn()) {
   scenarios.run(main, autostart: false, files: [("water.hex", documented)], scene)
@@ -32,9 +32,8 @@ type Capture = List<Line> where it.size <= 6
 
 // The meter sends its volume in m3, and last year's, which was 7.
 fn written_answer(id: MeterId, volume: u16, harm: Harm) -> Text {
-  id_bytes = hex.spaced(hex.parse(id.zero_pad(8)).reversed())
   records = "03 16 {hex.spaced(volume.le_bytes())} 00 41 16 07"
-  var bytes = hex.parse(framed("08 05 72 {id_bytes} 2D 2C 08 04 2A 00 00 00 {records}"))
+  var bytes = hex.parse(answer_from(id, records))
   match harm {
     :intact => {}
     :cut(at) => bytes.truncate(1 + Int(at) % (bytes.size - 1))

@@ -2,7 +2,7 @@
 import csv
 import server/scenarios { CommandResult, run_command, write_file }
 import ./main { with_tool }
-import ./samples { answer, documented, framed }
+import ./samples { answer, answer_from, documented }
 
 test "readings are shown as a table" with scenarios {
   records = "04 06 E7 91 00 00 44 06 51 82 00 00 2F 84 90 40 06 07 00 00 00 "
@@ -185,7 +185,7 @@ test "a user's code takes no text, and neither it nor a meter's unit takes the m
 
 test "a last DIFE of 00 can be current, and the signature FF FF isn't encryption" with scenarios {
   with_tool(() => {
-    input = framed("08 05 72 17 58 85 06 2D 2C 08 04 2A 00 FF FF 84 00 06 E7 91 00 00")
+    input = answer_from(6855817, "84 00 06 E7 91 00 00", signature: 0xffff)
     expect run_command("-f csv", input) == CommandResult {
       stdout: """
         source,meter,manufacturer,medium,meter_status,record,status,period,storage,tariff,subunit,function,quantity,value,unit,note,raw

@@ -13,13 +13,40 @@ pub fn framed(body: Str) -> Text {
   hex.spaced([0x68, length, length, 0x68] + bytes + [checksum, 0x16])
 }
 
-// An answer from heat meter 06855817, with these records.
-pub fn answer(records: Str) -> Text {
-  framed("08 05 72 17 58 85 06 2D 2C 08 04 2A 00 00 00 {records}")
+pub table Manufacturer | bytes: Str {
+  kam                  | "2D 2C"
+  lug                  | "A7 32"
 }
 
-// An answer from a meter of KAM's, with these records.
-pub fn answer_from(id: Int, records: Str, medium: u8 = 0x04, status: u8 = 0) -> Text {
-  id_bytes = hex.spaced(hex.parse(id.zero_pad(8)).reversed())
-  framed("08 05 72 {id_bytes} 2D 2C 08 {hex.pair(medium)} 2A {hex.pair(status)} 00 00 {records}")
+// Media.
+pub const heat: u8 = 0x04
+pub const warm_water: u8 = 0x06
+pub const water: u8 = 0x07
+pub const cooling: u8 = 0x0a
+
+// Bits of the status.
+pub const power_low: u8 = 0x04
+pub const permanent_error: u8 = 0x08
+
+// A meter's answer with these records.
+pub fn answer_from(
+  id: Int,
+  records: Str,
+  medium: u8 = heat,
+  status: u8 = 0,
+  manufacturer: Manufacturer = :kam,
+  version: u8 = 8,
+  address: u8 = 5,
+  access_number: u8 = 42,
+  signature: u16 = 0,
+) -> Text {
+  header = hex.parse(id.zero_pad(8)).reversed()
+    + hex.parse(manufacturer.bytes)
+    + [version, medium, access_number, status]
+    + signature.le_bytes()
+
+  framed("08 {hex.pair(address)} 72 {hex.spaced(header)} {records}")
 }
+
+// An answer from heat meter 06855817, with these records.
+pub fn answer(records: Str) -> Text { answer_from(6855817, records) }
