@@ -1,17 +1,25 @@
-// The command's bills.
+// The command's bills. Most tests use `expect_year`. Those that need other headers, files or
+// formats run the command themselves.
 import server/scenarios { CommandResult, run_command, write_file }
-import ./hex
 import ./main { with_tool }
-import ./samples { answer, answer_from }
+import ./sample_records { current, date, fabrication_number, saved, total }
+import ./samples {
+  answer, answer_from, cooling, permanent_error, power_low, warm_water, with_wrong_checksum,
+}
 
-pub const year = "--from 2025-12-31 --to 2026-12-31"
+pub const first_day = "2025-12-31"
+pub const last_day = "2026-12-31"
+pub const year = "--from {first_day} --to {last_day}"
 
-pub const start_records = "42 6C 3F 3C 44 06 E8 03 00 00"  // 1000 kWh saved on 2025-12-31
-pub const end_records = "42 6C 5F 3C 44 06 88 13 00 00"    // 5000 kWh saved on 2026-12-31
+pub const start_records = saved(first_day, 1000)
+pub const end_records = saved(last_day, 5000)
+
+// It's 15 March 2026 at 09:00, but the clock is marked as invalid.
+const invalid_clock = "04 6D 80 09 4F 33 "
 
 // Bills heat meters 1, 2 and so on for the year. Each has the records of its telegrams, and then
 // its row from the start onward.
-fn expect_year(meters: [(List<Text>, Str)]) {
+pub fn expect_year(meters: [(List<Text>, Str)], options: Str = "", files: [(Str, Str)] = []) {
   var input = ""
   var expected = CommandResult {
     stdout: "meter,manufacturer,medium,from,to,start,end,consumption,unit,note\n",
@@ -21,45 +29,55 @@ fn expect_year(meters: [(List<Text>, Str)]) {
     for records in telegrams { input.add("{answer_from(at + 1, records)}\n") }
     id = (at + 1).zero_pad(8)
     expected.stdout.add("{id},KAM,heat (outlet),2025-12-31,2026-12-31,{row}\n")
-    if row.split(',').list() is [_, _, "", _, note] {
+    [_, _, consumption, _, note] = row.split(',').list() else panic("a row has five more cells")
+    if consumption.is_empty() {
       expected.stderr.add("mbus: meter {id}, KAM, heat (outlet): no consumption: {note}\n")
       expected.exit_code = 1
     }
   }
 
-  with_tool(() => { expect run_command("-f csv {year}", input) == expected })
+  with_tool(() => {
+    for (name, contents) in files { write_file(name, contents) }
+    expect run_command("-f csv {year} {options}", input) == expected
+  })
 }
 
-// The records of a saved total in kWh, and its date.
-pub fn saved_on(date: Str, total: u32) -> Text {
-  "42 6C {date} 44 06 {hex.spaced(total.le_bytes())}"
-}
-
-const march_31 = "5F 33"
-pub const june_30 = "5E 36"
-const september_30 = "5E 39"
-pub const december_31 = "5F 3C"
+// The options, files and lines.
 
 test "a billing period has a row for each meter, from all the files" with scenarios {
+  next_billing_date = "42 EC 7E 7F 3C "  // 2027-12-31, marked as future
+  in_2026 =
+    answer_from(6855817, current("2026-01-07 09:00", 33600) + saved(first_day, 33361), version: 7)
+
+  in_2027 = [
+    answer_from(
+      6855817,
+      current("2027-01-05 15:26", 37351)
+        + total(56108, :tens_of_liters)
+        + saved(last_day, 37102)
+        + total(55500, :tens_of_liters, storage: 1)
+        + next_billing_date,
+    ),
+    answer_from(
+      12345678,
+      current("2027-01-05 15:28", 53412, :megajoules)
+        + saved(last_day, 53000, :megajoules)
+        + saved(first_day, 42250, :megajoules, storage: 2),
+      status: power_low,
+      manufacturer: :lug,
+    ),
+    answer_from(
+      412007,
+      saved(last_day, 118250, :liters)
+        + saved(first_day, 87125, :liters, storage: 2)
+        + total(5, :kilowatt_hours, storage: 1),
+      medium: warm_water,
+    ),
+  ]
+
   with_tool(() => {
-    write_file(
-      "2027.hex",
-      """
-        68 36 36 68 08 05 72 17 58 85 06 2D 2C 08 04 2A 00 00 00 04 06 E7 91 00 00 04 6D 1A 0F 65 31 04 14 2C DB 00 00 44 06 EE 90 00 00 42 6C 5F 3C 44 14 CC D8 00 00 42 EC 7E 7F 3C 4D 16
-        68 31 31 68 08 05 72 78 56 34 12 A7 32 08 04 2A 04 00 00 04 0E A4 D0 00 00 04 6D 1C 0F 65 31 44 0E 08 CF 00 00 42 6C 5F 3C 84 01 0E 0A A5 00 00 82 01 6C 3F 3C 7C 16
-        68 2B 2B 68 08 05 72 07 20 41 00 2D 2C 08 06 2A 00 00 00 44 13 EA CD 01 00 42 6C 5F 3C 84 01 13 55 54 01 00 82 01 6C 3F 3C 44 06 05 00 00 00 CB 16
-
-        """,
-    )
-
-    write_file(
-      "2026.hex",
-      """
-        68 25 25 68 08 05 72 17 58 85 06 2D 2C 07 04 2A 00 00 00 04 06 40 83 00 00 04 6D 00 09 47 31 44 06 51 82 00 00 42 6C 3F 3C 0C 16
-
-        """,
-    )
-
+    write_file("2026.hex", in_2026)
+    write_file("2027.hex", in_2027.join("\n"))
     expect run_command("{year} 2027.hex 2026.hex") == CommandResult {
       stdout: """
         meter     manufacturer  medium         from        to           start     end  consumption  unit  note
@@ -87,7 +105,7 @@ test "a billing period needs two real dates in order, and can't be explained" wi
   )
 
   with_tool(() => {
-    input = answer("44 06 64 00 00 00 42 6C 3F 3C 84 01 06 A0 00 00 00 82 01 6C 5F 3C")
+    input = answer(saved(first_day, 100) + saved(last_day, 160, storage: 2))
     result = run_command(options, input)
     expect result.exit_code == 2 and result.stdout == ""
     expect result.stderr.lines()[0].contains(complaint)
@@ -115,15 +133,15 @@ test "a billing period covers the files that can be used" with scenarios {
 }
 
 test "a billing period covers the lines that aren't refused" with scenarios {
-  input = """
-    68 19 19 68 08 05 72 17 58 85 06 A7 32 08 04 2A 00 00 00 44 06 F4 01 00 00 42 6C 3F 3C F0 16
-    68 19 19 68 08 05 72 17 58 85 06 A7 32 08 04 2A 00 00 00 44 06 BC 02 00 00 42 6C 5F 3C D8 16
-    E5
-    68 25 25 68 08 05 72 17 58 85 06 2D 2C 08 04 2A 00 00 00 44 06 64 00 00 00 42 6C 3F 3C 84 01 06 A0 00 00 00 82 01 6C 5F 3C 94 16
-    68 25 25 68 08 05 72 17 58 85 06 2D 2C 08 0A 2A 00 00 00 44 06 07 00 00 00 42 6C 3F 3C 84 01 06 09 00 00 00 82 01 6C 5F 3C A6 16
-    68 25 25 68 08 05 72 17 58 85 06 2D 2C 08 04 2A 00 00 00 44 06 64 00 00 00 42 6C 3F 3C 84 01 06 A0 00 00 00 82 01 6C 5F 3C 94 16
-
-    """
+  repeated = answer(saved(first_day, 100) + saved(last_day, 160, storage: 2))
+  input = [
+    answer_from(6855817, saved(first_day, 500), manufacturer: :lug),
+    with_wrong_checksum(answer_from(6855817, saved(last_day, 700), manufacturer: :lug)),
+    "E5",
+    repeated,
+    answer_from(6855817, saved(first_day, 7) + saved(last_day, 9, storage: 2), medium: cooling),
+    repeated,
+  ].join("\n")
 
   with_tool(() => {
     expect run_command("-f csv {year}", input) == CommandResult {
@@ -144,110 +162,119 @@ test "a billing period covers the lines that aren't refused" with scenarios {
   })
 }
 
+// Which totals a telegram has.
+
 test "only the records that count give a total or a date" with scenarios {
-  input = """
-    68 7B 7B 68 08 05 72 17 58 85 06 2D 2C 08 04 2A 00 00 00 C4 80 01 06 E8 03 00 00 C2 80 01 6C 3F 3C 84 80 01 06 DC 05 00 00 82 80 01 6C 5F 3C 84 90 01 06 29 23 00 00 84 C0 01 06 2A 23 00 00 94 80 01 06 2B 23 00 00 84 80 01 86 3C 2C 23 00 00 84 80 01 86 22 2D 23 00 00 84 80 01 86 7E 2E 23 00 00 84 80 01 FB 02 2F 23 00 00 84 80 01 06 00 00 00 80 92 80 01 6C 43 32 04 06 30 23 00 00 63 16
+  // All but the last have storage 32, as the end has.
+  ignored = [
+    "84 90 01 06 29 23 00 00",     // 9001 kWh in tariff 1
+    "84 C0 01 06 2A 23 00 00",     // 9002 kWh in subunit 1
+    "94 80 01 06 2B 23 00 00",     // a maximum of 9003 kWh
+    "84 80 01 86 3C 2C 23 00 00",  // 9004 kWh of negative contributions
+    "84 80 01 86 22 2D 23 00 00",  // 9005 kWh per hour
+    "84 80 01 86 7E 2E 23 00 00",  // 9006 kWh in the future
+    "84 80 01 FB 02 2F 23 00 00",  // 9007 kWh under the user's code
+    "84 80 01 06 00 00 00 80",     // marked as invalid
+    "92 80 01 6C 43 32",           // the date of a maximum, 2026-02-03
+    "04 06 30 23 00 00",           // a current 9008 kWh with no date
+  ].join(" ")
 
-    """
-
-  with_tool(() => {
-    write_file("units.csv", "code,quantity,unit,exponent\nFB 02,energy,Wh,3\n")
-
-    expect run_command("-f csv -u units.csv {year}", input) == CommandResult {
-      stdout: """
-        meter,manufacturer,medium,from,to,start,end,consumption,unit,note
-        06855817,KAM,heat (outlet),2025-12-31,2026-12-31,1000,1500,500,kWh,
-
-        """,
-    }
-  })
+  records = saved(first_day, 1000, storage: 33) + saved(last_day, 1500, storage: 32) + ignored
+  expect_year([([records], "1000,1500,500,kWh,")], options: "-u units.csv", files: [
+    ("units.csv", "code,quantity,unit,exponent\nFB 02,energy,Wh,3\n"),
+  ])
 }
 
 test "totals are converted and subtracted exactly" with scenarios {
-  input = """
-    68 32 32 68 08 05 72 01 00 00 00 2D 2C 08 04 2A 00 00 00 44 FB 00 4D 01 00 00 42 6C 3F 3C 84 01 06 14 82 00 00 82 01 6C 3F 3C C4 01 03 42 EF 39 02 C2 01 6C 5F 3C 4E 16
-    68 2A 2A 68 08 05 72 02 00 00 00 2D 2C 08 04 2A 00 00 00 44 FB 08 A5 01 00 00 42 6C 3F 3C 87 01 08 FF FF FF FF FF FF FF 7F 82 01 6C 5F 3C B8 16
-    68 27 27 68 08 05 72 03 00 00 00 2D 2C 08 04 2A 00 00 00 44 FB 0D FA 00 00 00 42 6C 3F 3C 84 01 FB 0C C4 09 00 00 82 01 6C 5F 3C 63 16
-    68 25 25 68 08 05 72 04 00 00 00 2D 2C 08 04 2A 00 00 00 44 06 64 00 00 00 42 6C 3F 3C 84 01 0E 84 03 00 00 82 01 6C 5F 3C 8D 16
-
-    """
-
-  with_tool(() => {
-    expect run_command("-f csv {year}", input) == CommandResult {
-      exit_code: 1,
-      stdout: """
-        meter,manufacturer,medium,from,to,start,end,consumption,unit,note
-        00000001,KAM,heat (outlet),2025-12-31,2026-12-31,33300,37351.234,4051.234,kWh,
-        00000002,KAM,heat (outlet),2025-12-31,2026-12-31,42.1,9223372036.854775807,9223371994.754775807,GJ,
-        00000003,KAM,heat (outlet),2025-12-31,2026-12-31,250,250,0,Mcal,
-        00000004,KAM,heat (outlet),2025-12-31,2026-12-31,,,,,the units differ
-
-        """,
-      stderr: """
-        mbus: meter 00000004, KAM, heat (outlet): no consumption: the units differ
-
-        """,
-    }
-  })
+  most_joules = "87 01 08 FF FF FF FF FF FF FF 7F "  // 2^63 - 1, in storage 2
+  expect_year([
+    (
+      [
+        saved(first_day, 333, :tenths_of_mwh)
+          + saved(first_day, 33300, storage: 2)
+          + saved(last_day, 37_351_234, :watt_hours, storage: 3),
+      ],
+      "33300,37351.234,4051.234,kWh,",
+    ),
+    (
+      [saved(first_day, 421, :tenths_of_gj) + most_joules + date(last_day, storage: 2)],
+      "42.1,9223372036.854775807,9223371994.754775807,GJ,",
+    ),
+    (
+      [saved(first_day, 250, :megacalories) + saved(last_day, 2500, :tenths_of_mcal, storage: 2)],
+      "250,250,0,Mcal,",
+    ),
+    (
+      [saved(first_day, 100) + saved(last_day, 900, :megajoules, storage: 2)],
+      ",,,,the units differ",
+    ),
+  ])
 }
 
 test "a total that's saved for a day after its telegram's own isn't billed" with scenarios {
-  // It's 15 June 2026, and last year's 1000 kWh stands beside the next billing date.
-  in_june = "04 6D 00 09 4F 36 04 06 B8 0B 00 00 42 6C 5F 3C 44 06 E8 03 00 00"
-  in_january = "04 6D 00 09 65 31"
+  // Last year's 1000 kWh stands beside the next billing date.
+  in_june = current("2026-06-15 09:00", 3000) + saved(last_day, 1000)
+  in_january = date("2027-01-05 09:00")
   expect_year([
     ([start_records, in_june], "1000,,,kWh,no total for 2026-12-31"),
-    ([start_records, in_june, "{in_january} {end_records}"], "1000,5000,4000,kWh,"),
+    ([start_records, in_june, in_january + end_records], "1000,5000,4000,kWh,"),
 
-    // It's 00:00 on the last day, and the total is saved for 23:59.
+    // Times play no part.
     (
-      [start_records, "04 6D 00 00 5F 3C 44 6D 3B 17 5F 3C 44 06 88 13 00 00"],
+      [start_records, date("2026-12-31 00:00") + saved("2026-12-31 23:59", 5000)],
       "1000,5000,4000,kWh,",
     ),
 
-    // A date alone says that it's 30 December. An earlier one beside the clock has no say.
-    ([start_records, "02 6C 5E 3C {end_records}"], "1000,,,kWh,no total for 2026-12-31"),
-    ([start_records, "{in_january} 02 6C 5E 36 {end_records}"], "1000,5000,4000,kWh,"),
+    // A date alone says what day it is. An earlier one beside the clock has no say.
+    ([start_records, date("2026-12-30") + end_records], "1000,,,kWh,no total for 2026-12-31"),
+    ([start_records, in_january + date("2026-06-30") + end_records], "1000,5000,4000,kWh,"),
   ])
 }
 
 test "another date doesn't stand in for an undecoded clock" with scenarios {
-  invalid_clock = "04 6D 80 09 4F 33"
-  current = "02 6C 3F 3C 04 06 B8 0B 00 00"  // 3000 kWh, beside the date 2025-12-31
+  dated = current(first_day, 3000)
+  invalid_date = "02 6C FF FF "
   expect_year([
-    (["{invalid_clock} {current}", end_records], ",5000,,kWh,no total for 2025-12-31"),
-    ([start_records, "{invalid_clock} {current} {end_records}"], "1000,5000,4000,kWh,"),
+    ([invalid_clock + dated, end_records], ",5000,,kWh,no total for 2025-12-31"),
+    ([start_records, invalid_clock + dated + end_records], "1000,5000,4000,kWh,"),
 
-    // With an error extension it's still a clock, but with any other it isn't.
-    (["04 ED 18 00 09 4F 33 {current}", end_records], ",5000,,kWh,no total for 2025-12-31"),
-    (["04 ED 6F 00 09 4F 33 {current}", end_records], "3000,5000,2000,kWh,"),
+    // With the error extension 18 it's still a clock, but with 6F, which is no error, it isn't.
+    (["04 ED 18 00 09 4F 33 {dated}", end_records], ",5000,,kWh,no total for 2025-12-31"),
+    (["04 ED 6F 00 09 4F 33 {dated}", end_records], "3000,5000,2000,kWh,"),
 
     // The clock is valid, and another date isn't.
-    (["04 6D 00 09 3F 3C 02 6C FF FF 04 06 B8 0B 00 00", end_records], "3000,5000,2000,kWh,"),
+    ([date("2025-12-31 09:00") + invalid_date + total(3000), end_records], "3000,5000,2000,kWh,"),
   ])
 }
 
 test "a negative total isn't billed, and zero is" with scenarios {
-  minus_one = "42 6C 3F 3C 44 06 FF FF FF FF"
+  minus_one = saved(first_day, -1)
+  minus_five_in_bcd = date(last_day, storage: 1) + "4C 06 05 00 00 F0"
   expect_year([
-    ([minus_one, "42 6C 5F 3C 44 06 EE 90 00 00"], ",37102,,kWh,no total for 2025-12-31"),
+    ([minus_one, saved(last_day, 37102)], ",37102,,kWh,no total for 2025-12-31"),
     ([minus_one, start_records, end_records], "1000,5000,4000,kWh,"),
-    (["42 6C 3F 3C 44 06 00 00 00 00", end_records], "0,5000,5000,kWh,"),
-    ([start_records, "42 6C 5F 3C 4C 06 05 00 00 F0"], "1000,,,kWh,no total for 2026-12-31"),
+    ([saved(first_day, 0), end_records], "0,5000,5000,kWh,"),
+    ([start_records, minus_five_in_bcd], "1000,,,kWh,no total for 2026-12-31"),
 
     // With the saved total left out, the day's current one is used.
-    ([minus_one, "02 6C 3F 3C 04 06 E8 03 00 00", end_records], "1000,5000,4000,kWh,"),
+    ([minus_one, current(first_day, 1000), end_records], "1000,5000,4000,kWh,"),
   ])
 }
 
-test "a day with no saved total takes its latest current one" with scenarios {
-  input = """
-    68 25 25 68 08 05 72 01 00 00 00 2D 2C 08 04 2A 00 00 00 04 06 5C 08 00 00 04 6D 2D 10 4F 36 44 06 E8 03 00 00 42 6C 3F 3C 0E 16
-    68 25 25 68 08 05 72 01 00 00 00 2D 2C 08 04 2A 00 00 00 04 06 5A 08 00 00 04 6D 00 08 4F 36 44 06 E8 03 00 00 42 6C 3F 3C D7 16
-    68 25 25 68 08 05 72 01 00 00 00 2D 2C 08 04 2A 00 00 00 04 06 66 08 00 00 04 6D 00 08 50 36 44 06 E8 03 00 00 42 6C 3F 3C E4 16
-    68 33 33 68 08 05 72 02 00 00 00 2D 2C 08 04 2A 00 00 00 04 06 0C 03 00 00 04 6D 32 10 4F 36 84 01 06 07 03 00 00 84 01 6D 00 00 4F 36 44 06 00 00 00 00 42 6C 3F 3C E0 16
+// Which total is a day's.
 
-    """
+test "a day with no saved total takes its latest current one" with scenarios {
+  input = [
+    answer_from(1, current("2026-06-15 16:45", 2140) + start_records),
+    answer_from(1, current("2026-06-15 08:00", 2138) + start_records),
+    answer_from(1, current("2026-06-16 08:00", 2150) + start_records),
+    answer_from(
+      2,
+      current("2026-06-15 16:50", 780)
+        + saved("2026-06-15 00:00", 775, storage: 2)
+        + saved(first_day, 0),
+    ),
+  ].join("\n")
 
   with_tool(() => {
     expect run_command("-f json --from 2025-12-31 --to 2026-06-15", input) == CommandResult {
@@ -262,9 +289,10 @@ test "a day with no saved total takes its latest current one" with scenarios {
 
 test "summer time plays no part in finding a day's latest time" with scenarios {
   // The clocks went back on 25 October 2026, so 02:10 came after 02:50 in summer time.
+  ten_to_three_in_summer_time = "04 6D 32 82 59 3A "
   input = [
-    answer("41 06 01 42 6C 3F 3C 01 06 05 04 6D 32 82 59 3A"),
-    answer("01 06 06 04 6D 0A 02 59 3A"),
+    answer(saved(first_day, 1) + total(5) + ten_to_three_in_summer_time),
+    answer(current("2026-10-25 02:10", 6)),
   ].join("\n")
 
   with_tool(() => {
@@ -279,103 +307,98 @@ test "summer time plays no part in finding a day's latest time" with scenarios {
   })
 }
 
+// The notes.
+
 test "a meter with no consumption has the reason in its note and on standard error" with scenarios {
-  input = """
-    68 27 27 68 08 05 72 01 00 00 00 2D 2C 08 04 2A 08 00 00 44 06 0A 00 00 00 42 6C 3F 3C 84 01 06 14 00 00 00 84 01 6D 00 00 61 31 B7 16
-    68 31 31 68 08 05 72 02 00 00 00 2D 2C 08 04 2A 00 00 00 44 06 0A 00 00 00 42 6C 3F 3C C4 01 06 0B 00 00 00 C2 01 6C 3F 3C 84 01 06 14 00 00 00 82 01 6C 5F 3C 36 16
-    68 25 25 68 08 05 72 03 00 00 00 2D 2C 08 04 2A 00 00 00 44 06 96 86 01 00 42 6C 3F 3C 84 01 06 14 00 00 00 82 01 6C 5F 3C CA 16
-    68 20 20 68 08 05 72 04 00 00 00 2D 2C 08 04 2A 00 00 00 44 06 0A 00 00 00 42 6C 3F 3C 84 01 06 14 00 00 00 2E 16
-    68 14 14 68 08 05 72 04 00 00 00 2D 2C 08 04 2A 00 00 00 82 01 6C 5F 3C 9C 16
-    68 29 29 68 08 05 72 05 00 00 00 2D 2C 08 04 2A 00 00 00 44 06 0A 00 00 00 42 6C 3F 3C 42 6C 3E 3B 84 01 06 14 00 00 00 82 01 6C 5F 3C E0 16
-    68 0F 0F 68 08 05 72 06 00 00 00 2D 2C 08 04 2A 00 00 00 14 16
+  (start, end) = (saved(first_day, 10), saved(last_day, 20, storage: 2))
+  expect_year([
+    ([start + saved(first_day, 11, storage: 3) + end], ",20,,kWh,totals for 2025-12-31 disagree"),
+    ([saved(first_day, 99990) + end], "99990,20,,kWh,the total went down"),
 
-    """
+    // The end's date is in another telegram.
+    (
+      [start + total(20, storage: 2), date(last_day, storage: 2)],
+      "10,,,kWh,no total for 2026-12-31",
+    ),
 
+    // The start has two dates.
+    ([start + date("2025-11-30", storage: 1) + end], ",20,,kWh,no total for 2025-12-31"),
+    ([""], ",,,,no total for 2025-12-31"),
+  ])
+}
+
+test "midnight after the last day gives no total, and that note comes before the status's"
+    with scenarios {
+  records = saved(first_day, 10) + saved("2027-01-01 00:00", 20, storage: 2)
+  input = answer_from(1, records, status: permanent_error)
   with_tool(() => {
     expect run_command("-f csv {year}", input) == CommandResult {
       exit_code: 1,
       stdout: """
         meter,manufacturer,medium,from,to,start,end,consumption,unit,note
         00000001,KAM,heat (outlet),2025-12-31,2026-12-31,10,,,kWh,no total for 2026-12-31
-        00000002,KAM,heat (outlet),2025-12-31,2026-12-31,,20,,kWh,totals for 2025-12-31 disagree
-        00000003,KAM,heat (outlet),2025-12-31,2026-12-31,99990,20,,kWh,the total went down
-        00000004,KAM,heat (outlet),2025-12-31,2026-12-31,10,,,kWh,no total for 2026-12-31
-        00000005,KAM,heat (outlet),2025-12-31,2026-12-31,,20,,kWh,no total for 2025-12-31
-        00000006,KAM,heat (outlet),2025-12-31,2026-12-31,,,,,no total for 2025-12-31
 
         """,
-      stderr: """
-        mbus: meter 00000001, KAM, heat (outlet): no consumption: no total for 2026-12-31
-        mbus: meter 00000002, KAM, heat (outlet): no consumption: totals for 2025-12-31 disagree
-        mbus: meter 00000003, KAM, heat (outlet): no consumption: the total went down
-        mbus: meter 00000004, KAM, heat (outlet): no consumption: no total for 2026-12-31
-        mbus: meter 00000005, KAM, heat (outlet): no consumption: no total for 2025-12-31
-        mbus: meter 00000006, KAM, heat (outlet): no consumption: no total for 2025-12-31
-
-        """,
+      stderr: "mbus: meter 00000001, KAM, heat (outlet): no consumption: no total for 2026-12-31\n",
     }
   })
 }
 
 test "two meters with one number aren't billed as one" with scenarios {
-  (ones, twos) = ("0C 78 11 11 11 11", "0C 78 22 22 22 22")
+  (ones, twos) = (fabrication_number("11111111"), fabrication_number("22222222"))
+  twos_in_subunit = "8C 40 78 22 22 22 22 "
   (billed, refused) = ("1000,5000,4000,kWh,", ",,,,the fabrication numbers differ")
   expect_year([
-    (["{start_records} {ones}", "{end_records} {twos}"], refused),
-    (["{start_records} {ones}", "{end_records} {ones}"], billed),
-    (["{start_records} {ones}", end_records], billed),
+    ([start_records + ones, end_records + twos], refused),
+    ([start_records + ones, end_records + ones], billed),
+    ([start_records + ones, end_records], billed),
 
     // A telegram's second number has no say, and nor does a subunit's.
-    (["{start_records} {ones} {twos}", "8C 40 78 22 22 22 22 {end_records} {ones}"], billed),
+    ([start_records + ones + twos, twos_in_subunit + end_records + ones], billed),
 
     // A telegram with no total has a say, and the note comes before "no total".
-    (["{start_records} {ones}", twos], refused),
+    ([start_records + ones, twos], refused),
   ])
 }
 
 test "a reset that the captures show isn't billed" with scenarios {
-  reset = saved_on(june_30, 5)
+  reset = saved("2026-06-30", 5)
   expect_year([
     (
-      [saved_on(december_31, 1500), reset, start_records, saved_on(march_31, 4000)],
+      [saved(last_day, 1500), reset, start_records, saved("2026-03-31", 4000)],
       "1000,1500,,kWh,the total went down on 2026-06-30",
     ),
-
-    // Current totals of 4000, 3999 and 2000 kWh.
     (
       [
         start_records,
-        "04 6D 00 08 {march_31} 04 06 A0 0F 00 00",
-        "04 6D 00 08 {june_30} 04 06 9F 0F 00 00",
-        "04 6D 00 08 {september_30} 04 06 D0 07 00 00",
+        current("2026-03-31 08:00", 4000),
+        current("2026-06-30 08:00", 3999),
+        current("2026-09-30 08:00", 2000),
         end_records,
       ],
       "1000,5000,,kWh,the total went down on 2026-06-30",
     ),
     (
-      [start_records, saved_on(september_30, 6000), end_records],
+      [start_records, saved("2026-09-30", 6000), end_records],
       "1000,5000,,kWh,the total went down on 2026-12-31",
     ),
-    ([start_records, reset, saved_on(december_31, 900)], "1000,900,,kWh,the total went down"),
+    ([start_records, reset, saved(last_day, 900)], "1000,900,,kWh,the total went down"),
     ([start_records, reset], "1000,,,kWh,no total for 2026-12-31"),
   ])
 }
 
 test "only the chosen totals of the period's days, in the start's unit, show a reset"
     with scenarios {
+  june = "2026-06-30"
   others: List<List<Text>> = [
-    // The total stands still, and June's is 3 MWh.
-    [
-      saved_on(march_31, 1000),
-      "42 6C {june_30} 44 FB 00 1E 00 00 00",
-      saved_on(september_30, 3000),
-    ],
-    [saved_on("3E 3C", 9000), saved_on("61 31", 5)],  // the days before and after the period
-    ["42 6C {june_30} 44 0E 05 00 00 00"],  // GJ
-    [saved_on(june_30, 5), saved_on(june_30, 3000)],  // totals that disagree
-    [saved_on(june_30, 3000), "04 6D 00 08 {june_30} 04 06 05 00 00 00"],  // current beside saved
-    [saved_on(june_30, 0xffff_ffff)],  // negative
-    ["04 6D 00 08 41 32 {saved_on(june_30, 5)}"],  // sent in February
+    // The total stands still.
+    [saved("2026-03-31", 1000), saved(june, 30, :tenths_of_mwh), saved("2026-09-30", 3000)],
+    [saved("2025-12-30", 9000), saved("2027-01-01", 5)],  // outside the period
+    [saved(june, 5, :megajoules)],                        // another unit
+    [saved(june, 5), saved(june, 3000)],                  // totals that disagree
+    [saved(june, 3000), current("{june} 08:00", 5)],      // current beside saved
+    [saved(june, -1)],                                    // negative
+    [date("2026-02-01 08:00") + saved(june, 5)],          // a day that hadn't come
   ]
 
   expect_year(others.map(more => (more + [start_records, end_records], "1000,5000,4000,kWh,")))

@@ -1,7 +1,8 @@
 // The command's bills with --energy.
 import server/scenarios { CommandResult, run_command }
 import ./main { with_tool }
-import ./main_bills { december_31, end_records, june_30, saved_on, start_records, year }
+import ./main_bills { end_records, last_day, start_records, year }
+import ./sample_records { saved }
 import ./samples { answer, answer_from }
 
 test "the last --energy is used" with scenarios {
@@ -174,8 +175,8 @@ test "a row with no consumption is converted after its note is decided" with sce
 test "JSON and --energy keep the notes of a reset and of a shared number" with scenarios {
   input = [
     answer_from(1, start_records),
-    answer_from(1, saved_on(june_30, 5), status: 4),
-    answer_from(1, saved_on(december_31, 1500)),
+    answer_from(1, saved("2026-06-30", 5), status: 4),
+    answer_from(1, saved(last_day, 1500)),
     answer_from(2, "{start_records} 0C 78 11 11 11 11"),
     answer_from(2, "{end_records} 0C 78 22 22 22 22"),
   ].join("\n")

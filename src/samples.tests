@@ -13,6 +13,13 @@ pub fn framed(body: Str) -> Text {
   hex.spaced([0x68, length, length, 0x68] + bytes + [checksum, 0x16])
 }
 
+// The same frame, with a checksum that's one too low.
+pub fn with_wrong_checksum(frame: Str) -> Text {
+  var bytes = hex.parse(frame)
+  bytes[bytes.size - 2] -%= 1
+  hex.spaced(bytes)
+}
+
 pub table Manufacturer | bytes: Str {
   kam                  | "2D 2C"
   lug                  | "A7 32"
