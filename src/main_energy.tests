@@ -1,25 +1,13 @@
 // The command's bills with --energy.
 import server/scenarios { CommandResult, run_command }
 import ./main { with_tool }
-import ./main_bills { end_records, last_day, start_records, year }
-import ./sample_records { saved }
-import ./samples { answer, answer_from }
+import ./main_bills { end_records, expect_year, first_day, last_day, start_records, year }
+import ./sample_records { Step, current, fabrication_number, saved, total }
+import ./samples { answer, answer_from, cooling, power_low, warm_water, water }
 
-test "the last --energy is used" with scenarios {
-  input = """
-    68 25 25 68 08 05 72 17 58 85 06 2D 2C 08 04 2A 00 00 00 44 06 EE 90 00 00 42 6C 5F 3C 84 01 06 51 82 00 00 82 01 6C 3F 3C E1 16
-
-    """
-
-  with_tool(() => {
-    expect run_command("{year} -f csv --energy GJ --energy MWh", input) == CommandResult {
-      stdout: """
-        meter,manufacturer,medium,from,to,start,end,consumption,unit,note
-        06855817,KAM,heat (outlet),2025-12-31,2026-12-31,33.361,37.102,3.741,MWh,
-
-        """,
-    }
-  })
+// A meter keeps its latest saved total in storage 1, and the one before in storage 2.
+fn both_days(start: i32, end: i32, step: Step) -> Text {
+  saved(last_day, end, step) + saved(first_day, start, step, storage: 2)
 }
 
 test "--energy needs a billing period, and one of its three units spelled just so" with scenarios {
@@ -35,21 +23,32 @@ test "--energy needs a billing period, and one of its three units spelled just s
   )
 
   with_tool(() => {
-    input = answer("44 06 EE 90 00 00 42 6C 5F 3C 84 01 06 51 82 00 00 82 01 6C 3F 3C")
+    input = answer(both_days(33361, 37102, :kilowatt_hours))
     result = run_command(options, input)
     expect result.exit_code == 2 and result.stdout == ""
     expect result.stderr.lines()[0].contains("--energy")
   })
 }
 
-test "--energy gives every energy in one unit, and leaves a volume alone" with scenarios {
-  input = """
-    68 25 25 68 08 05 72 17 58 85 06 2D 2C 08 04 2A 00 00 00 44 06 EE 90 00 00 42 6C 5F 3C 84 01 06 51 82 00 00 82 01 6C 3F 3C E1 16
-    68 25 25 68 08 05 72 78 56 34 12 A7 32 08 04 2A 04 00 00 44 0E D0 B6 00 00 42 6C 5F 3C 84 01 0E A0 8C 00 00 82 01 6C 3F 3C F0 16
-    68 27 27 68 08 05 72 01 00 00 20 2D 2C 08 04 2A 00 00 00 44 FB 0D D4 30 00 00 42 6C 5F 3C 84 01 FB 0D 10 27 00 00 82 01 6C 3F 3C F6 16
-    68 25 25 68 08 05 72 07 20 41 00 2D 2C 08 06 2A 00 00 00 44 13 EA CD 01 00 42 6C 5F 3C 84 01 13 55 54 01 00 82 01 6C 3F 3C 7C 16
+test "the last --energy is used" with scenarios {
+  expect_year(
+    [([both_days(33361, 37102, :kilowatt_hours)], "33.361,37.102,3.741,MWh,")],
+    options: "--energy GJ --energy MWh",
+  )
+}
 
-    """
+test "--energy gives every energy in one unit, and leaves a volume alone" with scenarios {
+  input = [
+    answer_from(6855817, both_days(33361, 37102, :kilowatt_hours)),
+    answer_from(
+      12345678,
+      both_days(36000, 46800, :megajoules),
+      status: power_low,
+      manufacturer: :lug,
+    ),
+    answer_from(20000001, both_days(10000, 12500, :megacalories)),
+    answer_from(412007, both_days(87125, 118250, :liters), medium: warm_water),
+  ].join("\n")
 
   with_tool(() => {
     expect run_command("{year} --energy kWh", input) == CommandResult {
@@ -66,44 +65,32 @@ test "--energy gives every energy in one unit, and leaves a volume alone" with s
 }
 
 test "energies are converted to GJ with every digit" with scenarios {
-  input = """
-    68 25 25 68 08 05 72 17 58 85 06 2D 2C 08 04 2A 00 00 00 44 06 EE 90 00 00 42 6C 5F 3C 84 01 06 51 82 00 00 82 01 6C 3F 3C E1 16
-    68 25 25 68 08 05 72 78 56 34 12 2D 2C 08 04 2A 00 00 00 44 0E 08 CF 00 00 42 6C 5F 3C 84 01 0E 0A A5 00 00 82 01 6C 3F 3C 40 16
-    68 27 27 68 08 05 72 01 00 00 20 2D 2C 08 04 2A 00 00 00 44 FB 0D D5 30 00 00 42 6C 5F 3C 84 01 FB 0D 10 27 00 00 82 01 6C 3F 3C F7 16
-    68 25 25 68 08 05 72 01 00 00 30 2D 2C 08 0A 2A 00 00 00 44 00 01 94 35 77 42 6C 5F 3C 84 01 00 01 00 00 00 82 01 6C 3F 3C 03 16
-
-    """
-
-  with_tool(() => {
-    expect run_command("{year} -f csv --energy GJ", input) == CommandResult {
-      stdout: """
-        meter,manufacturer,medium,from,to,start,end,consumption,unit,note
-        06855817,KAM,heat (outlet),2025-12-31,2026-12-31,120.0996,133.5672,13.4676,GJ,
-        12345678,KAM,heat (outlet),2025-12-31,2026-12-31,42.25,53,10.75,GJ,
-        20000001,KAM,heat (outlet),2025-12-31,2026-12-31,41.868,52.3391868,10.4711868,GJ,
-        30000001,KAM,cooling (outlet),2025-12-31,2026-12-31,0.0000000036,7.2000000036,7.2,GJ,
-
-        """,
-    }
-  })
+  expect_year(
+    [
+      ([both_days(33361, 37102, :kilowatt_hours)], "120.0996,133.5672,13.4676,GJ,"),
+      ([both_days(42250, 53000, :megajoules)], "42.25,53,10.75,GJ,"),
+      ([both_days(10000, 12501, :megacalories)], "41.868,52.3391868,10.4711868,GJ,"),
+      ([both_days(1, 2_000_000_001, :milliwatt_hours)], "0.0000000036,7.2000000036,7.2,GJ,"),
+    ],
+    options: "--energy GJ",
+  )
 }
 
 test "JSON follows --energy" with scenarios {
-  input = """
-    68 25 25 68 08 05 72 17 58 85 06 2D 2C 08 04 2A 00 00 00 44 06 EE 90 00 00 42 6C 5F 3C 84 01 06 51 82 00 00 82 01 6C 3F 3C E1 16
-    68 27 27 68 08 05 72 78 56 34 12 2D 2C 08 04 2A 00 00 00 44 FB 08 B4 00 00 00 42 6C 5F 3C 84 01 FB 08 48 00 00 00 82 01 6C 3F 3C A0 16
-    68 27 27 68 08 05 72 01 00 00 20 2D 2C 08 04 2A 00 00 00 44 FB 0D E8 03 00 00 42 6C 5F 3C 84 01 FB 0D 00 00 00 00 82 01 6C 3F 3C A6 16
-    68 27 27 68 08 05 72 01 00 00 30 2D 2C 08 04 2A 00 00 00 44 FB 00 7D 00 00 00 42 6C 5F 3C 84 01 FB 00 7D 00 00 00 82 01 6C 3F 3C AB 16
-    68 25 25 68 08 05 72 01 00 00 40 2D 2C 08 07 2A 00 00 00 44 13 BE 0A 00 00 42 6C 5F 3C 84 01 13 DC 05 00 00 82 01 6C 3F 3C 9D 16
-
-    """
+  input = [
+    answer_from(6855817, both_days(33361, 37102, :kilowatt_hours)),
+    answer_from(12345678, both_days(72, 180, :tenths_of_gj)),
+    answer_from(20000001, both_days(0, 1000, :megacalories), medium: cooling),
+    answer_from(30000001, both_days(125, 125, :tenths_of_mwh)),
+    answer_from(40000001, both_days(1500, 2750, :liters), medium: water),
+  ].join("\n")
 
   with_tool(() => {
     expect run_command("{year} -f json --energy MWh", input) == CommandResult {
       stdout: """
         \{"meter":"06855817","manufacturer":"KAM","medium":"heat (outlet)","from":"2025-12-31","to":"2026-12-31","start":"33.361","end":"37.102","consumption":"3.741","unit":"MWh"}
         \{"meter":"12345678","manufacturer":"KAM","medium":"heat (outlet)","from":"2025-12-31","to":"2026-12-31","start":"2","end":"5","consumption":"3","unit":"MWh"}
-        \{"meter":"20000001","manufacturer":"KAM","medium":"heat (outlet)","from":"2025-12-31","to":"2026-12-31","start":"0","end":"1.163","consumption":"1.163","unit":"MWh"}
+        \{"meter":"20000001","manufacturer":"KAM","medium":"cooling (outlet)","from":"2025-12-31","to":"2026-12-31","start":"0","end":"1.163","consumption":"1.163","unit":"MWh"}
         \{"meter":"30000001","manufacturer":"KAM","medium":"heat (outlet)","from":"2025-12-31","to":"2026-12-31","start":"12.5","end":"12.5","consumption":"0","unit":"MWh"}
         \{"meter":"40000001","manufacturer":"KAM","medium":"water","from":"2025-12-31","to":"2026-12-31","start":"1.5","end":"2.75","consumption":"1.25","unit":"m3"}
 
@@ -113,11 +100,15 @@ test "JSON follows --energy" with scenarios {
 }
 
 test "a row that would have to be rounded stays in GJ, with a warning" with scenarios {
-  // The totals are in MJ. The second meter's consumption alone would be exact.
+  // The second meter's consumption alone would be exact.
   input = [
-    answer_from(1, "42 0E 10 0E 42 6C 3F 3C 02 0E A0 0F 02 6C 5F 3C"),
-    answer_from(2, "42 0E E8 03 42 6C 3F 3C 02 0E F8 11 02 6C 5F 3C", status: 4),
-    answer_from(3, "42 0E 10 0E 42 6C 3F 3C 02 0E 28 23 02 6C 5F 3C"),
+    answer_from(1, saved(first_day, 3600, :megajoules) + current(last_day, 4000, :megajoules)),
+    answer_from(
+      2,
+      saved(first_day, 1000, :megajoules) + current(last_day, 4600, :megajoules),
+      status: power_low,
+    ),
+    answer_from(3, saved(first_day, 3600, :megajoules) + current(last_day, 9000, :megajoules)),
   ].join("\n")
 
   with_tool(() => {
@@ -139,46 +130,28 @@ test "a row that would have to be rounded stays in GJ, with a warning" with scen
 }
 
 test "a row with no consumption is converted after its note is decided" with scenarios {
-  input = """
-    68 19 19 68 08 05 72 01 00 00 10 2D 2C 08 04 2A 00 00 00 44 06 88 13 00 00 42 6C 5F 3C 4D 16
-    68 1C 1C 68 08 05 72 02 00 00 10 2D 2C 08 04 2A 00 00 00 84 01 FB 0D C4 09 00 00 82 01 6C 3F 3C E4 16
-    68 25 25 68 08 05 72 03 00 00 10 2D 2C 08 04 2A 00 00 00 44 06 FA 00 00 00 42 6C 5F 3C 84 01 06 28 23 00 00 82 01 6C 3F 3C EE 16
-    68 25 25 68 08 05 72 04 00 00 10 2D 2C 08 04 2A 00 00 00 44 0E 20 1C 00 00 42 6C 5F 3C 84 01 06 E8 03 00 00 82 01 6C 3F 3C D9 16
-    68 15 15 68 08 05 72 05 00 00 10 2D 2C 08 04 2A 00 00 00 04 06 05 00 00 00 32 16
-
-    """
-
-  with_tool(() => {
-    expect run_command("{year} -f csv --energy GJ", input) == CommandResult {
-      exit_code: 1,
-      stdout: """
-        meter,manufacturer,medium,from,to,start,end,consumption,unit,note
-        10000001,KAM,heat (outlet),2025-12-31,2026-12-31,,18,,GJ,no total for 2025-12-31
-        10000002,KAM,heat (outlet),2025-12-31,2026-12-31,10.467,,,GJ,no total for 2026-12-31
-        10000003,KAM,heat (outlet),2025-12-31,2026-12-31,32.4,0.9,,GJ,the total went down
-        10000004,KAM,heat (outlet),2025-12-31,2026-12-31,,,,,the units differ
-        10000005,KAM,heat (outlet),2025-12-31,2026-12-31,,,,,no total for 2025-12-31
-
-        """,
-      stderr: """
-        mbus: meter 10000001, KAM, heat (outlet): no consumption: no total for 2025-12-31
-        mbus: meter 10000002, KAM, heat (outlet): no consumption: no total for 2026-12-31
-        mbus: meter 10000003, KAM, heat (outlet): no consumption: the total went down
-        mbus: meter 10000004, KAM, heat (outlet): no consumption: the units differ
-        mbus: meter 10000005, KAM, heat (outlet): no consumption: no total for 2025-12-31
-
-        """,
-    }
-  })
+  expect_year(
+    [
+      ([end_records], ",18,,GJ,no total for 2025-12-31"),
+      ([saved(first_day, 2500, :megacalories, storage: 2)], "10.467,,,GJ,no total for 2026-12-31"),
+      ([both_days(9000, 250, :kilowatt_hours)], "32.4,0.9,,GJ,the total went down"),
+      (
+        [saved(last_day, 7200, :megajoules) + saved(first_day, 1000, storage: 2)],
+        ",,,,the units differ",
+      ),
+      ([total(5)], ",,,,no total for 2025-12-31"),
+    ],
+    options: "--energy GJ",
+  )
 }
 
 test "JSON and --energy keep the notes of a reset and of a shared number" with scenarios {
   input = [
     answer_from(1, start_records),
-    answer_from(1, saved("2026-06-30", 5), status: 4),
+    answer_from(1, saved("2026-06-30", 5), status: power_low),
     answer_from(1, saved(last_day, 1500)),
-    answer_from(2, "{start_records} 0C 78 11 11 11 11"),
-    answer_from(2, "{end_records} 0C 78 22 22 22 22"),
+    answer_from(2, start_records + fabrication_number("11111111")),
+    answer_from(2, end_records + fabrication_number("22222222")),
   ].join("\n")
 
   with_tool(() => {
