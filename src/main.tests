@@ -3,7 +3,7 @@
 import csv
 import server/scenarios { CommandResult, run_command, start_command, write_file }
 import ./hex
-import ./samples { answer, answer_from, documented }
+import ./samples { answer, answer_from, documented, framed }
 
 pub fn with_tool(scene: fn()) {
   scenarios.run(main, autostart: false, files: [("water.hex", documented)], scene)
@@ -18,6 +18,33 @@ test "a refused line prints no readings, and the lines after it are still read" 
       stdout: "stdin:6: meter 06855817, KAM version 8, heat (outlet), status: ok\nno records\n\n",
       stderr: "mbus: stdin:2: no readings: offset 35: the checksum is 18, but the bytes add up to 19\n"
         + "mbus: stdin:4: no readings: the byte at column 4 has only one digit\n",
+    }
+  })
+}
+
+test "the master's frames are skipped, and an encrypted answer is refused" with scenarios {
+  longest_chain = "C1 FF FF FF FF FF FF FF FF FF 7F 06 05"
+  input = [
+    "E5",
+    "10 5B FE 59 16",
+    framed("53 FE 50"),
+    answer_from(6855817, "01 06 01", signature: 0x0510),
+    answer("{longest_chain} 2F 1F 01 02"),
+  ].join("\n")
+
+  with_tool(() => {
+    expect run_command("-f json", input) == CommandResult {
+      exit_code: 1,
+      stdout: `{"source":"stdin:5","meter":"06855817","manufacturer":"KAM","version":8,`
+        + `"medium":"heat (outlet)","meter_status":"ok","address":5,"access_number":42,"records":[`
+        + `{"record":1,"status":"decoded","period":"saved","storage":2199023255551,`
+        + `"tariff":1048575,"subunit":1023,"function":"instantaneous","quantity":"energy",`
+        + `"value":"5000","unit":"Wh","raw":"C1 FF FF FF FF FF FF FF FF FF 7F 06 05"},`
+        + `{"record":2,"status":"undecoded",`
+        + `"note":"manufacturer-specific data (more records follow in the next telegram)",`
+        + `"raw":"1F 01 02"}]}`
+        + "\n",
+      stderr: "mbus: stdin:4: no readings: offset 17: the records are encrypted\n",
     }
   })
 }

@@ -112,6 +112,21 @@ test "a billing period needs two real dates in order, and can't be explained" wi
   })
 }
 
+test "a bad unit table stops a billing period before any output" with scenarios {
+  input = "{answer(start_records)}\n{answer(end_records)}\n"
+  with_tool(() => {
+    write_file(
+      "units.csv",
+      "code,quantity,unit,exponent\nFB 02,reactive energy,kVARh,0\n06,energy,kWh,0\n",
+    )
+
+    expect run_command("-f csv -u units.csv {year}", input) == CommandResult {
+      exit_code: 2,
+      stderr: "mbus: units.csv:3: this code is built in, and can't be changed\n",
+    }
+  })
+}
+
 test "a billing period covers the files that can be used" with scenarios {
   with_tool(() => {
     write_file("silent.hex", "E5\n")
@@ -129,6 +144,24 @@ test "a billing period covers the files that can be used" with scenarios {
 
         """,
     }
+  })
+}
+
+test "a bill joins a file and standard input, however their bytes are written" with scenarios {
+  with_colons = answer_from(1, start_records).replace(" ", ":").lower_ascii()
+  unspaced = answer_from(1, end_records).replace(" ", "")
+  with_tool(() => {
+    write_file("start.hex", "# flat 1\r\n{with_colons}\r\n")
+    expect run_command("-f csv {year} gone.hex start.hex -", input: "{unspaced} # flat 1\n")
+      == CommandResult {
+        exit_code: 2,
+        stdout: """
+          meter,manufacturer,medium,from,to,start,end,consumption,unit,note
+          00000001,KAM,heat (outlet),2025-12-31,2026-12-31,1000,5000,4000,kWh,
+
+          """,
+        stderr: "mbus: \"gone.hex\": no such file or folder\n",
+      }
   })
 }
 
@@ -361,6 +394,16 @@ test "two meters with one number aren't billed as one" with scenarios {
   ])
 }
 
+test "fabrication numbers are compared as the readings show them" with scenarios {
+  bcd = fabrication_number("00001234")
+  integer = "04 78 D2 04 00 00 "              // 1234
+  text = "0D 78 08 34 33 32 31 30 30 30 30 "  // "00001234"
+  expect_year([
+    ([start_records + bcd, end_records + integer], ",,,,the fabrication numbers differ"),
+    ([start_records + bcd, end_records + text], "1000,5000,4000,kWh,"),
+  ])
+}
+
 test "a reset that the captures show isn't billed" with scenarios {
   reset = saved("2026-06-30", 5)
   expect_year([
@@ -402,4 +445,37 @@ test "only the chosen totals of the period's days, in the start's unit, show a r
   ]
 
   expect_year(others.map(more => (more + [start_records, end_records], "1000,5000,4000,kWh,")))
+}
+
+// The limits that README.md lists.
+
+test "some doubtful totals are billed with no note" with scenarios {
+  invalid_end = date(last_day, storage: 1) + "44 06 00 00 00 80 "
+  highest_bcd_end = date(last_day, storage: 1) + "4C 06 99 99 99 99 "
+  error_flags = "02 FD 17 FF 00 "
+  ninety_days_old = "01 77 5A "  // an actuality duration
+  invalid_clock_in_june = "04 6D 80 09 4F 36 "
+  expect_year([
+    // The current total that stands in leaves out the rest of its day.
+    ([start_records, invalid_end + current("2026-12-31 00:05", 1400)], "1000,1400,400,kWh,"),
+    ([start_records, highest_bcd_end], "1000,99999999,99998999,kWh,"),
+    ([start_records, end_records + error_flags], "1000,5000,4000,kWh,"),
+    ([start_records, current("2026-12-31 23:59", 5000) + ninety_days_old], "1000,5000,4000,kWh,"),
+
+    // With an undecoded clock, nothing says that the end's day hasn't come.
+    (
+      [start_records, invalid_clock_in_june + date("2026-06-15") + end_records],
+      "1000,5000,4000,kWh,",
+    ),
+  ])
+}
+
+test "a saved total that's coarser than the current ones can look like a fall" with scenarios {
+  (fine, coarse) = (current("2026-03-30 08:00", 3340), saved("2026-03-31", 33, :tenths_of_mwh))
+  expect_year([
+    (
+      [start_records, fine, coarse, end_records],
+      "1000,5000,,kWh,the total went down on 2026-03-31",
+    ),
+  ])
 }

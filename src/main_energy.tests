@@ -129,6 +129,31 @@ test "a row that would have to be rounded stays in GJ, with a warning" with scen
   })
 }
 
+test "a row can stay in GJ beside others in MWh" with scenarios {
+  input = [
+    answer_from(1, saved(first_day, 1000, :megajoules)),
+    answer_from(1, saved(last_day, 4600, :megajoules)),
+    answer_from(2, saved(first_day, 3600, :megajoules)),
+    answer_from(2, saved(last_day, 9000, :megajoules)),
+    answer_from(3, start_records),
+    answer_from(3, end_records),
+  ].join("\n")
+
+  with_tool(() => {
+    expect run_command("-f csv {year} --energy MWh", input) == CommandResult {
+      stdout: """
+        meter,manufacturer,medium,from,to,start,end,consumption,unit,note
+        00000001,KAM,heat (outlet),2025-12-31,2026-12-31,1,4.6,3.6,GJ,
+        00000002,KAM,heat (outlet),2025-12-31,2026-12-31,1,2.5,1.5,MWh,
+        00000003,KAM,heat (outlet),2025-12-31,2026-12-31,1,5,4,MWh,
+
+        """,
+      stderr: "mbus: meter 00000001, KAM, heat (outlet): not converted: "
+        + "it would have to be rounded in MWh\n",
+    }
+  })
+}
+
 test "a row with no consumption is converted after its note is decided" with scenarios {
   expect_year(
     [

@@ -1,8 +1,9 @@
 // The command's readings, in each format.
 import csv
 import server/scenarios { CommandResult, run_command, write_file }
+import ./hex
 import ./main { with_tool }
-import ./samples { answer, answer_from, documented }
+import ./samples { answer, answer_from, documented, framed }
 
 test "readings are shown as a table" with scenarios {
   records = "04 06 E7 91 00 00 44 06 51 82 00 00 2F 84 90 40 06 07 00 00 00 "
@@ -52,6 +53,19 @@ test "CSV has one heading, and a line for each record" with scenarios {
   })
 }
 
+test "in CSV, a ' can land inside a text" with scenarios {
+  text = hex.spaced("Haus 3;-1.OG".bytes.reversed())
+  with_tool(() => {
+    expect run_command("-f csv", input: answer("0D FD 10 0C {text}")) == CommandResult {
+      stdout: """
+        source,meter,manufacturer,medium,meter_status,record,status,period,storage,tariff,subunit,function,quantity,value,unit,note,raw
+        "stdin:1","06855817","KAM","heat (outlet)","ok","1","decoded","current","0","0","0","instantaneous","customer location","Haus 3;'-1.OG","","","0D FD 10 0C {text}"
+
+        """,
+    }
+  })
+}
+
 test "JSON has a line for each telegram, and no unit for an undecoded record" with scenarios {
   with_tool(() => {
     result = run_command("-f json", input: answer("C4 61 13 15 31 00 00 01 6F AA"))
@@ -74,6 +88,27 @@ test "an explanation also covers the lines that give no readings" with scenarios
     expect result.exit_code == 1
     expect result.stdout.starts_with("stdin:1: skipped an acknowledgement\n\nstdin:2: refused")
     expect result.stdout.contains("stdin:3: telegram of 37 bytes")
+  })
+}
+
+test "an explanation names a skipped request, and points to a meter's error" with scenarios {
+  with_tool(() => {
+    expect run_command("-f explain", input: "10 5B FE 59 16\n{framed("08 05 70 08")}\n")
+      == CommandResult {
+        exit_code: 1,
+        stdout: """
+          stdin:1: skipped a request from the master
+
+          stdin:2: refused, so it has no readings
+                0  68 04 04 68 08 05
+                6  70                 <-- the meter reports an application error (CI 70)
+                7  08 85 16
+
+
+          """,
+        stderr: "mbus: stdin:2: no readings: offset 6: "
+          + "the meter reports an application error (CI 70)\n",
+      }
   })
 }
 
