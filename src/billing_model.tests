@@ -1,5 +1,6 @@
-// A plain model of a billing period, written from the ticket's words. It plans telegrams from a few
+// A plain model of a billing period, written from README.md's rules. It plans telegrams from a few
 // values of each thing, so that they often meet, and works out the rows without decoding anything.
+// It shares no code with the program's billing, so that one slip can't change both.
 import ./hex
 import ./samples { answer_from }
 
@@ -152,47 +153,58 @@ table joules(unit: Str) -> i128? {
 const trillion: i128 = 1_000_000_000_000
 
 fn written(trillionths: i128) -> Text {
-  size = max(trillionths, -trillionths)
-  var text = "{size / trillion}.{Int(size % trillion).zero_pad(12)}"
+  require trillionths >= 0
+
+  var text = "{trillionths / trillion}.{Int(trillionths % trillion).zero_pad(12)}"
   while text.ends_with("0") { _ = text.pop() }
-  "{if trillionths < 0 { "-" } else { "" }}{text.trim_suffix(".")}"
+  text.trim_suffix(".")
 }
 
-// The numbers and then their unit, which is the chosen one if they're energies and are exact in it.
-fn cells(thousandths: [Int?], unit: Str, energy: Str?) -> List<Text> {
-  var numbers = thousandths.map(cell => cell.map(n => i128(n) * trillion / 1000)), shown = unit
+// The cells of a row from its start onward.
+pub data Figures {
+  start: Text = "",
+  end: Text = "",
+  consumption: Text = "",
+  unit: Text = "",
+  note: Text,
+}
+
+// Takes the start, end and consumption. Their unit becomes the chosen one if they're energies and
+// are exact in it.
+fn shown(thousandths: [Int?; 3], unit: Str, energy: Str?, note: Str) -> Figures {
+  var numbers = thousandths.map(cell => cell.map(n => i128(n) * trillion / 1000)), shown_unit = unit
   if energy is some(chosen)
       and joules(unit) is some(from)
       and joules(chosen) is some(to)
       and numbers.all(cell => cell is not some(n) or n * from % to == 0) {
     numbers = numbers.map(cell => cell.map(n => n * from / to))
-    shown = chosen
+    shown_unit = chosen
   }
 
-  numbers.map(cell => cell.map(n => written(n)) else "") + [Text(shown)]
+  cells = numbers.map(cell => cell.map(n => written(n)) else "")
+  Figures { start: cells[0], end: cells[1], consumption: cells[2], unit: shown_unit, note }
 }
 
-// The start, end, consumption, unit and note.
-fn figures(own: [Sent], energy: Str?) -> List<Text> {
+fn figures(own: [Sent], energy: Str?) -> Figures {
   serials = own.filter_map(sent => sent.serials.filter_map(serial => serial.shown).first())
   if serials.any(serial => serial != serials[0]) {
-    return ["", "", "", "", "the fabrication numbers differ"]
+    return Figures { note: "the fabrication numbers differ" }
   }
 
   (starts, ends) = (used(own, :first), used(own, :last))
   match (complaint(starts, :first), complaint(ends, :last)) {
-    (some(note), some(_)) => return ["", "", "", "", note]
+    (some(note), some(_)) => return Figures { note }
     (some(note), none) =>
-      return cells([none, ends[0].thousandths, none], ends[0].unit, energy) + [note]
+      return shown([none, ends[0].thousandths, none], ends[0].unit, energy, note)
     (none, some(note)) =>
-      return cells([starts[0].thousandths, none, none], starts[0].unit, energy) + [note]
+      return shown([starts[0].thousandths, none, none], starts[0].unit, energy, note)
     (none, none) => {}
   }
 
   (start, end, unit) = (starts[0].thousandths, ends[0].thousandths, starts[0].unit)
-  if ends[0].unit != unit { return ["", "", "", "", "the units differ"] }
+  if ends[0].unit != unit { return Figures { note: "the units differ" } }
   if end < start {
-    return cells([start, end, none], unit, energy) + ["the total went down"]
+    return shown([start, end, none], unit, energy, "the total went down")
   }
 
   var earlier = List<Int>()
@@ -200,29 +212,38 @@ fn figures(own: [Sent], energy: Str?) -> List<Text> {
     totals = used(own, day)
     if complaint(totals, day) is not none or totals[0].unit != unit { continue }
     if earlier.any(total => totals[0].thousandths < total) {
-      return cells([start, end, none], unit, energy) + ["the total went down on {day.iso}"]
+      return shown([start, end, none], unit, energy, "the total went down on {day.iso}")
     }
 
     earlier.push(totals[0].thousandths)
   }
 
   note = if own.any(sent => sent.has_low_power) { "check the meter's status" } else { "" }
-  cells([start, end, end - start], unit, energy) + [note]
+  shown([start, end, end - start], unit, energy, note)
 }
 
-pub fn expected_rows(capture: [Sent], energy: Str?) -> List<List<Text>> {
-  var rows = List<List<Text>>()
+pub data Row { sender: Sender, figures: Figures }
+
+pub fn Row.cells(self) -> List<Text> {
+  [
+    @sender.id.zero_pad(8),
+    "KAM",
+    @sender.medium_name,
+    "2025-12-31",
+    "2026-12-31",
+    @figures.start,
+    @figures.end,
+    @figures.consumption,
+    @figures.unit,
+    @figures.note,
+  ]
+}
+
+pub fn expected_rows(capture: [Sent], energy: Str?) -> List<Row> {
+  var rows = List<Row>()
   for sender in Sender.all {
     own = capture.filter(sent => sent.sender == sender)
-    if own.is_empty() { continue }
-    meter: List<Text> = [
-      sender.id.zero_pad(8),
-      "KAM",
-      sender.medium_name,
-      "2025-12-31",
-      "2026-12-31",
-    ]
-    rows.push(meter + figures(own, energy))
+    if not own.is_empty() { rows.push(Row { sender, figures: figures(own, energy) }) }
   }
 
   rows

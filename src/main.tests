@@ -1,6 +1,6 @@
 // These tests run the real main on a simulated machine. Here are those of its files, lines and exit
 // codes. The others are in the files whose names begin with main_.
-import csv
+import csv { Csv }
 import server/scenarios { CommandResult, run_command, start_command, write_file }
 import ./hex
 import ./samples { answer, answer_from, documented, framed }
@@ -72,6 +72,9 @@ fn written_answer(id: MeterId, volume: u16, harm: Harm) -> Text {
   hex.spaced(bytes)
 }
 
+// Some of the CSV's columns.
+data Exported is Csv { source: Text, meter: Text, period: Text, value: Text }
+
 test "each intact answer is exported under its own meter, and each damaged one is reported" (
   capture: Capture,
 ) with scenarios {
@@ -99,8 +102,8 @@ test "each intact answer is exported under its own meter, and each damaged one i
 
   with_tool(() => {
     result = run_command("-f csv", input)
-    rows = csv.rows(result.stdout, ',')[1..]
-    expect rows.map(row => "{row[0]} {row[1]} {row[7]} {row[13]}") == readings
+    rows = csv.decode<Exported>(result.stdout, ',')
+    expect rows.map(row => "{row.source} {row.meter} {row.period} {row.value}") == readings
     expect result.exit_code == if complaints.is_empty() { 0 } else { 1 }
     messages = result.stderr.lines()
     expect messages.size == complaints.size

@@ -1,10 +1,14 @@
 // Compares the command's bills with those of billing_model.tests, on generated captures.
 import csv
 import server/scenarios { run_command, write_file }
-import ./billing_model { Code, Sender, Sent, Serials, Slot, Steps, Storage, When }
+import ./billing_model { Code, Row, Sender, Sent, Serials, Slot, Steps, Storage, When }
 import ./energy
 import ./main { with_tool }
 import ./main_bills { year }
+
+fn message(row: Row, words: Str) -> Text {
+  "mbus: meter {row.sender.id.zero_pad(8)}, KAM, {row.sender.medium_name}: {words}"
+}
 
 // The rows are the model's, and stay so if the telegrams come backward, some twice, in two files.
 fn expect_billed(capture: [Sent], chosen: Str? = none) {
@@ -13,21 +17,20 @@ fn expect_billed(capture: [Sent], chosen: Str? = none) {
   if chosen is some(unit) {
     options.add(" --energy {unit}")
     warnings = expected
-      .filter(row => row[8] != unit and row[8] != "m3" and row[8] != "")
-      .map(row => {
-        "mbus: meter {row[0]}, KAM, {row[2]}: not converted: it would have to be rounded in {unit}"
-      })
+      .filter(row => row.figures.unit != unit and row.figures.unit is not "m3" | "")
+      .map(row => message(row, "not converted: it would have to be rounded in {unit}"))
   }
 
-  unbilled = expected.filter(row => row[7].is_empty())
+  complaints = expected
+    .filter(row => row.figures.consumption.is_empty())
+    .map(row => message(row, "no consumption: {row.figures.note}"))
+
   lines = capture.map(sent => sent.line())
   with_tool(() => {
     result = run_command(options, input: lines.join("\n"))
-    expect csv.rows(result.stdout, ',')[1..] == expected
-    expect result.exit_code == if unbilled.is_empty() { 0 } else { 1 }
-    expect result.stderr.lines().map(line => Text(line))
-      == warnings
-        + unbilled.map(row => "mbus: meter {row[0]}, KAM, {row[2]}: no consumption: {row[9]}")
+    expect csv.rows(result.stdout, ',')[1..] == expected.map(row => row.cells())
+    expect result.exit_code == if complaints.is_empty() { 0 } else { 1 }
+    expect result.stderr.lines().map(line => Text(line)) == warnings + complaints
 
     write_file("late.hex", lines[lines.size / 2..].reversed().join("\n"))
     write_file("early.hex", lines[..lines.size / 2 + 1].reversed().join("\n"))
