@@ -1,20 +1,14 @@
-import big { Integer }
-import time { Date }
-
-fn parsed(text: Str) -> Number {
-  (whole, fraction) = text.cut('.')
-  places = fraction else ""
-  coefficient = Integer.parse_decimal("{whole}{places}") else panic("a test's numbers are real")
-  Number { coefficient, exponent: -places.size }
-}
-
-fn amount(text: Str, unit: Str) -> Amount { Amount { number: parsed(text), unit } }
+import ./sample_values { amount, exact, year }
 
 fn consumed(start: Str, end: Str, used: Str, unit: Str) -> Balance {
-  Balance { start: amount(start, unit), end: amount(end, unit), outcome: :consumed(parsed(used)) }
+  Balance {
+    start: amount("{start} {unit}"),
+    end: amount("{end} {unit}"),
+    outcome: :consumed(exact(used)),
+  }
 }
 
-const no_total = Outcome.unknown(:no_total(Date { year: 2025, month: 12, day: 31 }))
+const no_total = Outcome.unknown(:no_total(year.from))
 
 test "every unit of a total converts to every unit that can be chosen" {
   from = each(
@@ -42,8 +36,8 @@ test "nothing is converted if one of the numbers would never end" {
     consumed("3.6", "4", "0.4", "GJ"),
     consumed("1", "3.6", "2.6", "GJ"),
     consumed("1", "4.6", "3.6", "GJ"),
-    Balance { start: none, end: amount("3", "GJ"), outcome: no_total },
-    Balance { start: amount("3.6", "GJ"), end: amount("-1", "GJ"), outcome: :unknown(:went_down) },
+    Balance { start: none, end: amount("3 GJ"), outcome: no_total },
+    Balance { start: amount("3.6 GJ"), end: amount("-1 GJ"), outcome: :unknown(:went_down) },
   )
 
   expect convert(balance, each(Unit.kilowatt_hours, :megawatt_hours)) is none
@@ -51,7 +45,7 @@ test "nothing is converted if one of the numbers would never end" {
 }
 
 test "a balance with no consumption keeps its reason, and its total is converted" {
-  (sent, shown) = (amount("0.9", "GJ"), amount("250", "kWh"))
+  (sent, shown) = (amount("0.9 GJ"), amount("250 kWh"))
   expect convert(Balance { start: sent, end: none, outcome: no_total }, :kilowatt_hours)
     == Balance { start: shown, end: none, outcome: no_total }
   expect convert(Balance { start: none, end: sent, outcome: no_total }, :kilowatt_hours)

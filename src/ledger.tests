@@ -1,14 +1,10 @@
-import time { Date }
 import ./hex
+import ./sample_values { day, year }
 import ./samples { answer_from, cooling, heat }
 import ./unit_table { UnitTable }
 
 fn ledger_of(lines: [Text]) -> Ledger {
-  var ledger = Ledger(BillingPeriod {
-    from: Date { year: 2025, month: 12, day: 31 },
-    to: Date { year: 2026, month: 12, day: 31 },
-  })
-
+  var ledger = Ledger(year)
   for line in lines {
     bytes = hex.parse(line)
     ledger.add(telegram.decode(bytes, UnitTable.standard()))
@@ -67,11 +63,7 @@ test "any status but ok marks its own meter, even in a telegram with no total" {
 
 test "the totals of days outside the period aren't kept" {
   ledger = ledger_of([answer_from(1, "41 06 0A 42 6C 3E 3C 01 06 0C 02 6C 61 31")])
-  wider = BillingPeriod {
-    from: Date { year: 2025, month: 12, day: 30 },
-    to: Date { year: 2027, month: 1, day: 1 },
-  }
-
+  wider = BillingPeriod { from: day("2025-12-30"), to: day("2027-01-01") }
   balance = consumption.balance(ledger.accounts.values()[0].history, wider)
   expect balance.start is none and balance.end is none
 }

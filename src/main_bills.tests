@@ -3,12 +3,11 @@
 import server/scenarios { CommandResult, run_command, write_file }
 import ./main { with_tool }
 import ./sample_records { current, date, fabrication_number, saved, total }
+import ./sample_values { first_day, last_day }
 import ./samples {
   answer, answer_from, cooling, permanent_error, power_low, warm_water, with_wrong_checksum,
 }
 
-pub const first_day = "2025-12-31"
-pub const last_day = "2026-12-31"
 pub const year = "--from {first_day} --to {last_day}"
 
 pub const start_records = saved(first_day, 1000)

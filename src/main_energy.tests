@@ -1,8 +1,9 @@
 // The command's bills with --energy.
 import server/scenarios { CommandResult, run_command }
 import ./main { with_tool }
-import ./main_bills { end_records, expect_year, first_day, last_day, start_records, year }
+import ./main_bills { end_records, expect_year, start_records, year }
 import ./sample_records { Step, current, fabrication_number, saved, total }
+import ./sample_values { first_day, last_day }
 import ./samples { answer, answer_from, cooling, power_low, warm_water, water }
 
 // A meter keeps its latest saved total in storage 1, and the one before in storage 2.

@@ -1,24 +1,17 @@
-import big { Integer }
-import time { Date }
 import ./consumption { Balance }
 import ./ledger { Meter }
-import ./number { Number }
-import ./totals { Amount }
-
-const year = BillingPeriod {
-  from: Date { year: 2025, month: 12, day: 31 },
-  to: Date { year: 2026, month: 12, day: 31 },
-}
-
-fn tenths(n: Int) -> Number { Number { coefficient: Integer.from_int(n), exponent: -1 } }
-fn volume(n: Int) -> Amount { Amount { number: tenths(n), unit: "m3" } }
+import ./sample_values { amount, exact, year }
 
 // Every meter has a bad status, which is only noted if nothing else is.
 fn sample() -> List<Row> {
   meter = Meter { id: "00000001", manufacturer: "KAM", medium: "water" }
   [
-    Balance { start: volume(15), end: volume(1021), outcome: :consumed(tenths(1006)) },
-    Balance { start: none, end: volume(5), outcome: :unknown(:no_total(year.from)) },
+    Balance {
+      start: amount("1.5 m3"),
+      end: amount("102.1 m3"),
+      outcome: :consumed(exact("100.6")),
+    },
+    Balance { start: none, end: amount("0.5 m3"), outcome: :unknown(:no_total(year.from)) },
     Balance { start: none, end: none, outcome: :unknown(:units_differ) },
   ].map(balance => Row { meter, balance, has_bad_status: true })
 }
