@@ -3,14 +3,11 @@
 set -eu
 
 # Each meter saved 1 kWh on the first day, and its frame is full of totals of 3 kWh for the last.
-awk 'BEGIN {
-  for (n = 0; n < 76; n++) totals = totals " 01 06 03"
-  for (meter = 4999; meter >= 0; meter--) {
-    low = meter % 100; high = int(meter / 100)
-    sum = 1711 + low + 6 * int(low / 10) + high + 6 * int(high / 10)
-    printf "68 FF FF 68 08 05 72 %02d %02d 00 00 2D 2C 08 04 2A 00 00 00", low, high
-    printf " 41 06 01 42 6C 3F 3C 02 6C 5F 3C 2F%s %02X 16\n", totals, sum % 256
-  }
+awk "$(cat "$(dirname "$0")/frames.awk")"'
+BEGIN {
+  records = "41 06 01 42 6C 3F 3C 02 6C 5F 3C 2F"
+  for (n = 0; n < 76; n++) records = records " 01 06 03"
+  for (meter = 4999; meter >= 0; meter--) print answer_from(meter, records)
 }' > capture
 
 expect_rows() {
