@@ -1,7 +1,8 @@
 // One meter's consumption between two days.
 import time { Date }
+import ./amounts { Amount }
 import ./number { Number }
-import ./totals { Amount, Total }
+import ./totals { Total }
 
 pub data BillingPeriod { from: Date, to: Date } where from < to
 

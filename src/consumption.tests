@@ -1,5 +1,5 @@
+import ./dating { Stamp }
 import ./sample_values { day, exact, first_day, last_day, year }
-import ./totals { Stamp }
 
 fn current(date: Str, second: Int, digits: Str, unit: Str = "kWh") -> Total {
   Total {

@@ -1,8 +1,8 @@
 // Gives a meter's balance in the unit of energy that the user chose.
 import big
+import ./amounts { Amount }
 import ./consumption { Balance, Outcome }
 import ./number { Number }
-import ./totals { Amount }
 
 pub table Unit   | symbol: Str {
   kilowatt_hours | "kWh"

@@ -1,5 +1,6 @@
 // Gathers what each meter's telegrams say about a billing period.
 import ./consumption { Balance, BillingPeriod, History }
+import ./fabrication
 import ./header
 import ./telegram { Telegram }
 import ./totals { Total }
@@ -50,7 +51,7 @@ pub fn Ledger.add(edit self, telegram: Telegram) {
   claim every owner: Meter, number: Text {
     @has_fabrication_number(owner, number)
       == ((old self).has_fabrication_number(owner, number)
-        or (owner.sent(telegram) and totals.fabrication_number(telegram) == number))
+        or (owner.sent(telegram) and fabrication.number_in(telegram) == number))
   }
 
   sender = telegram.header
@@ -63,7 +64,7 @@ pub fn Ledger.add(edit self, telegram: Telegram) {
   kept = totals.of(telegram).filter(total => @period.includes(total.stamp.day))
   edit account = @accounts.get_or_insert(meter, Account {})
   if sender.status != 0 { account.has_bad_status = true }
-  if totals.fabrication_number(telegram) is some(number) { account.fabrication_numbers.add(number) }
+  if fabrication.number_in(telegram) is some(number) { account.fabrication_numbers.add(number) }
   spec before = account.history.totals
   for at, total in kept {
     invariant account.history.totals == before + kept[..at]

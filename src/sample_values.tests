@@ -1,9 +1,9 @@
 // Numbers, amounts and days for the tests of several modules, written as a bill shows them.
 import big { Integer }
 import time { Date }
+import ./amounts { Amount }
 import ./consumption { BillingPeriod }
 import ./number { Number }
-import ./totals { Amount }
 
 // Keeps every digit as it's written, so "12.00" is 1200 × 10^-2. "3e2" is 3 × 10^2.
 pub fn exact(text: Str) -> Number {

@@ -2,12 +2,12 @@
 import csv
 import json { Json }
 import unicode
+import ./amounts { Amount }
 import ./consumption { BillingPeriod }
 import ./ledger { Row }
 import ./number
 import ./report { Format }
 import ./rows { cell }
-import ./totals { Amount }
 
 // A row as it's written. An empty field is none.
 data Line is Json {

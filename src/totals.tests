@@ -12,7 +12,7 @@ fn found(records: Str, medium: u8 = 0x04) -> List<Total> {
 }
 
 // Storage 0 is dated 2025-12-31.
-fn amounts(records: Str, medium: u8 = 0x04) -> Text {
+fn listed(records: Str, medium: u8 = 0x04) -> Text {
   totals = found("02 6C 3F 3C {records}", medium)
   totals.map(total => "{total.amount.number} {total.amount.unit}").join(", ")
 }
@@ -27,24 +27,23 @@ fn times(records: Str) -> Text {
 }
 
 test "Wh and MWh are given in kWh, and J in GJ" {
-  expect amounts("02 03 39 30") == "12.345 kWh"
-  expect amounts("02 00 E8 03") == "0.001 kWh"
-  expect amounts("02 FB 00 4D 01") == "33300 kWh"
-  expect amounts("02 0E 04 29") == "10.5 GJ"
-  expect amounts("02 FB 08 A4 01") == "42 GJ"
-  expect amounts("02 FB 0C C4 09") == "250 Mcal"
-  expect amounts("05 06 66 66 AA 41") == "21.299999237060546875 kWh"
+  expect listed("02 03 39 30") == "12.345 kWh"
+  expect listed("02 00 E8 03") == "0.001 kWh"
+  expect listed("02 FB 00 4D 01") == "33300 kWh"
+  expect listed("02 0E 04 29") == "10.5 GJ"
+  expect listed("02 FB 08 A4 01") == "42 GJ"
+  expect listed("02 FB 0C C4 09") == "250 Mcal"
+  expect listed("05 06 66 66 AA 41") == "21.299999237060546875 kWh"
 }
 
 test "a water meter's totals are its volumes, and any other's are its energies" {
   medium = u8(each(0..256))
   is_water = header.medium_name(medium) is "water" | "warm water" | "hot water" | "cold water"
-  expect amounts("01 06 05 01 13 07 01 2B 09", medium)
-    == if is_water { "0.007 m3" } else { "5 kWh" }
+  expect listed("01 06 05 01 13 07 01 2B 09", medium) == if is_water { "0.007 m3" } else { "5 kWh" }
 }
 
 test "an extension that scales a total, or says that it has no error, leaves it a total" {
-  expect amounts("01 86 00 05 01 86 74 05 01 86 FD 00 05") == "5 kWh, 0.05 kWh, 5000 kWh"
+  expect listed("01 86 00 05 01 86 74 05 01 86 FD 00 05") == "5 kWh, 0.05 kWh, 5000 kWh"
 }
 
 test "a number below zero is no total in any encoding, but zero with a minus sign is" {
@@ -55,7 +54,7 @@ test "a number below zero is no total in any encoding, but zero with a minus sig
     ("05 06 01 00 00 80", "05 06 00 00 00 80"),  // a real
   )
 
-  expect amounts("{below_zero} {minus_zero}") == "0 kWh"
+  expect listed("{below_zero} {minus_zero}") == "0 kWh"
 }
 
 test "a record that doesn't count is no total" {
@@ -75,7 +74,7 @@ test "a record that doesn't count is no total" {
     "2F 0F 01 06 05",     // manufacturer-specific data
   )
 
-  expect amounts(record) == ""
+  expect listed(record) == ""
 }
 
 test "a total is dated by the records with its storage number, wherever they stand" {
