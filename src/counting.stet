@@ -8,6 +8,12 @@ import ./vif
 // The reading of a record that counts.
 pub data Counted { storage: u64, reading: read Reading }
 
+pub fn records_in(entries: [Entry]) -> List<Counted> {
+  claim are_kept_from(result, entries)
+
+  entries.filter_map(entry => counted(entry))
+}
+
 pub fn counted(entry: Entry) -> Counted? {
   claim (result is not none) == counts(entry)
   claim if result is some(kept) { is_kept_from(kept, entry) }
@@ -48,4 +54,15 @@ pub spec fn is_kept_from(record: Counted, entry: Entry) -> Bool {
     and record.storage == storage_of(entry)
     and entry.outcome is :decoded(sent)
     and record.reading == sent
+}
+
+pub spec fn are_kept_from(records: [Counted], entries: [Entry]) -> Bool {
+  (every record in records {
+    any entry in entries { is_kept_from(record, entry) }
+  })
+    and every entry in entries {
+      if counts(entry) {
+        any record in records { is_kept_from(record, entry) }
+      }
+    }
 }

@@ -1,6 +1,6 @@
 // What a telegram's dates say: the time of each storage number, and the telegram's own day.
 import time { Date }
-import ./counting { Counted, counted, counts, is_kept_from, storage_of }
+import ./counting { Counted, are_kept_from, counts, storage_of }
 import ./dif
 import ./reading { Value }
 import ./telegram { Entry }
@@ -9,28 +9,6 @@ import ./vif
 
 // A time on the meter's own clock. The second counts from midnight.
 pub data Stamp { day: Date, second: Int }
-
-// The records that count. Beside an undecoded clock, nothing in storage 0 can give or get a date.
-pub fn datable_records(entries: [Entry]) -> List<Counted> {
-  claim are_kept_from(result, entries)
-
-  var records = entries.filter_map(entry => counted(entry))
-  if entries.any(entry => entry.outcome is :undecoded(_) and is_clock(entry)) {
-    records.retain(record => record.storage != 0)
-  }
-
-  records
-}
-
-// The extensions from 00 to 1F only say whether there's an error.
-fn is_clock(entry: Entry) -> Bool {
-  :record(record) = entry.item.content else return false
-  chain = vif.chain(record.vif, record.vifes)
-  dif.function(record.dif) is :instantaneous
-    and dif.register(record.dif, record.difes) == dif.Register { storage: 0, tariff: 0, subunit: 0 }
-    and chain.code == units.Code { page: :primary, number: 0x6d }
-    and chain.modifiers.all(byte => byte & 0x7f <= 0x1f)
-}
 
 // The latest time that this storage number's records give, if they all name the same day.
 pub fn stamp_for(storage: u64, records: [Counted]) -> Stamp? {
@@ -45,11 +23,46 @@ pub fn stamp_for(storage: u64, records: [Counted]) -> Stamp? {
   if stamps.all(stamp => stamp.day == latest.day) { latest } else { none }
 }
 
-// The latest day that storage 0 names, whether or not its dates agree.
-pub fn own_day(records: [Counted]) -> Date? {
-  claim is_own_day(result, records)
+// What a telegram says of the day on which it was sent.
+pub type OwnDay = named(Date) | unnamed | undecoded_clock
+
+// The day that's named is the latest in storage 0, whether or not its dates agree.
+pub fn own_day(entries: [Entry], records: [Counted]) -> OwnDay {
+  proved require are_kept_from(records, entries)
+
+  claim (result is :undecoded_clock) == has_undecoded_clock(entries)
+  claim every day: Date {
+    has_come(day, entries) == (result is not :named(today) or day <= today)
+  }
+
+  if entries.any(entry => entry.outcome is :undecoded(_) and is_clock(entry)) {
+    return :undecoded_clock
+  }
+
+  latest = latest_current_day(records)
+  prove every day: Date {
+    has_come(day, entries) == (latest is not some(today) or day <= today)
+  } by {
+    days_come_up_to_latest(day, latest, entries, records)
+  }
+
+  if latest is some(today) { :named(today) } else { :unnamed }
+}
+
+fn latest_current_day(records: [Counted]) -> Date? {
+  claim is_latest_current_day(result, records)
 
   stamps_in(0, records).map(stamp => stamp.day).max()
+}
+
+// The extensions from 00 to 1F only say whether there's an error.
+fn is_clock(entry: Entry) -> Bool {
+  :record(record) = entry.item.content else return false
+  chain = vif.chain(record.vif, record.vifes)
+  dif.function(record.dif) is :instantaneous
+    and dif.register(record.dif, record.difes) == dif.Register { storage: 0, tariff: 0, subunit: 0 }
+    and chain.code == units.Code { page: :primary, number: 0x6d }
+    and chain.modifiers.all(byte => byte & 0x7f <= 0x1f)
 }
 
 fn stamps_in(storage: u64, records: [Counted]) -> List<Stamp> {
@@ -110,7 +123,8 @@ pub spec fn has_come(day: Date, entries: [Entry]) -> Bool {
     or any entry in entries { time_in(entry, 0) is some((today, _)) and day <= today }
 }
 
-// The same as `is_stamp_for`, once the records that count have been picked out.
+// The same as `is_stamp_for`, once the records that count have been picked out, and leaving aside
+// an undecoded clock.
 pub spec fn is_stamp_among(stamp: Stamp, storage: u64, records: [Counted]) -> Bool {
   (any record in records {
     record.storage == storage and stamp_in(record.reading.value) == stamp
@@ -122,25 +136,13 @@ pub spec fn is_stamp_among(stamp: Stamp, storage: u64, records: [Counted]) -> Bo
     }
 }
 
-spec fn is_own_day(today: Date?, records: [Counted]) -> Bool {
+spec fn is_latest_current_day(today: Date?, records: [Counted]) -> Bool {
   (today is none or any record in records {
     record.storage == 0 and stamp_in(record.reading.value)?.day == today
   })
     and every record in records {
       if record.storage == 0 and stamp_in(record.reading.value) is some(stamp) {
         today is some(latest) and stamp.day <= latest
-      }
-    }
-}
-
-spec fn are_kept_from(records: [Counted], entries: [Entry]) -> Bool {
-  (every record in records {
-    (record.storage != 0 or not has_undecoded_clock(entries))
-      and any entry in entries { is_kept_from(record, entry) }
-  })
-    and every entry in entries {
-      if counts(entry) and (storage_of(entry) != 0 or not has_undecoded_clock(entries)) {
-        any record in records { is_kept_from(record, entry) }
       }
     }
 }
@@ -153,16 +155,14 @@ pub proof fn only_counted_records_date(
 ) {
   require are_kept_from(records, entries)
 
-  claim is_stamp_among(stamp, storage, records) == is_stamp_for(stamp, storage, entries)
+  claim is_stamp_for(stamp, storage, entries)
+    == (is_stamp_among(stamp, storage, records)
+      and (storage != 0 or not has_undecoded_clock(entries)))
 }
 
-pub proof fn days_come_up_to_own_day(
-  day: Date,
-  today: Date?,
-  entries: [Entry],
-  records: [Counted],
-) {
-  require are_kept_from(records, entries), is_own_day(today, records)
+proof fn days_come_up_to_latest(day: Date, today: Date?, entries: [Entry], records: [Counted]) {
+  require are_kept_from(records, entries), is_latest_current_day(today, records)
+  require not has_undecoded_clock(entries)
 
   claim has_come(day, entries) == (today is not some(latest) or day <= latest)
 }

@@ -1,14 +1,13 @@
 // Which of a telegram's totals a bill uses.
-import time { Date }
 import ./amounts { Amount }
 import ./counting { Counted, counts, storage_of }
-import ./dating { Stamp, has_come, has_undecoded_clock, is_stamp_among, is_stamp_for }
+import ./dating { OwnDay, Stamp, has_come, has_undecoded_clock, is_stamp_among, is_stamp_for }
 import ./telegram { Entry, Telegram }
 
 pub data Total { amount: Amount, stamp: Stamp, is_saved: Bool }
   where amount.number.coefficient.sign() >= 0
 
-// A total is left out if it's negative or can't be dated, or its day hasn't come.
+// Of the records that count, `total_in` decides which are totals.
 pub fn of(telegram: Telegram) -> List<Total> {
   claim every total in result {
     any entry in telegram.entries { is_total_in(total, entry, telegram) }
@@ -32,45 +31,25 @@ pub fn of(telegram: Telegram) -> List<Total> {
   }
 
   quantity = billed_quantity(telegram.header.medium)
-  records = dating.datable_records(telegram.entries)
+  records = counting.records_in(telegram.entries)
+  own_day = dating.own_day(telegram.entries, records)
   prove every stamp: Stamp, storage: u64 {
-    is_stamp_among(stamp, storage, records) == is_stamp_for(stamp, storage, telegram.entries)
+    (is_stamp_for(stamp, storage, telegram.entries) and has_come(stamp.day, telegram.entries))
+      == is_dated(stamp, storage, own_day, records)
   } by {
     dating.only_counted_records_date(stamp, storage, telegram.entries, records)
   }
 
-  today = dating.own_day(records)
-  prove every day: Date {
-    has_come(day, telegram.entries) == (today is not some(latest) or day <= latest)
-  } by {
-    dating.days_come_up_to_own_day(day, today, telegram.entries, records)
-  }
-
-  var found = records.filter_map(record => total_in(record, quantity, records))
-  prove every entry in telegram.entries, stamp: Stamp {
-    if is_billed(entry, telegram.header.medium)
-        and is_stamp_for(stamp, storage_of(entry), telegram.entries) {
-      any total in found {
-        is_total_in(total, entry, telegram) and total.stamp.day == stamp.day
-      }
-    }
-  }
-
-  if today is some(day) { found.retain(total => total.stamp.day <= day) }
-  found
+  records.filter_map(record => total_in(record, quantity, own_day, records))
 }
 
-table billed_quantity(medium: u8) -> Str {
-  0x06 or 0x07 or 0x15 or 0x16 => "volume"  // Warm water, water, hot water and cold water.
-  else                         => "energy"
-}
-
-fn total_in(record: Counted, quantity: Str, records: [Counted]) -> Total? {
+// Every rule that leaves out a record that counts is here.
+fn total_in(record: Counted, quantity: Str, own_day: OwnDay, records: [Counted]) -> Total? {
   claim if result is some(total) {
     record.reading.quantity == quantity
       and record.reading.value is :number(sent)
       and amounts.is_in_billed_unit(total.amount, sent, record.reading.unit)
-      and is_stamp_among(total.stamp, record.storage, records)
+      and is_dated(total.stamp, record.storage, own_day, records)
       and total.is_saved == (record.storage != 0)
   }
 
@@ -78,17 +57,27 @@ fn total_in(record: Counted, quantity: Str, records: [Counted]) -> Total? {
       and record.reading.quantity == quantity
       and record.reading.value is :number(sent)
       and sent.coefficient.value() >= 0 {
-    every stamp: Stamp { not is_stamp_among(stamp, record.storage, records) }
+    every stamp: Stamp { not is_dated(stamp, record.storage, own_day, records) }
   }
 
+  // A total is of the quantity that its meter is billed by, and isn't below zero.
   :number(number) = record.reading.value else return none
   if record.reading.quantity != quantity or number.coefficient.sign() < 0 { return none }
+
+  // Nothing stands in for a clock that can't be read, so only saved totals are used beside one.
+  is_saved = record.storage != 0
+  if own_day is :undecoded_clock and not is_saved { return none }
+
+  // Its dates name one day, and that isn't after the telegram's own.
   stamp = try dating.stamp_for(record.storage, records)
-  Total {
-    amount: amounts.in_billed_unit(number, record.reading.unit),
-    stamp,
-    is_saved: record.storage != 0,
-  }
+  if own_day is :named(today) and stamp.day > today { return none }
+
+  Total { amount: amounts.in_billed_unit(number, record.reading.unit), stamp, is_saved }
+}
+
+table billed_quantity(medium: u8) -> Str {
+  0x06 or 0x07 or 0x15 or 0x16 => "volume"  // Warm water, water, hot water and cold water.
+  else                         => "energy"
 }
 
 spec fn is_billed(entry: Entry, medium: u8) -> Bool {
@@ -106,4 +95,13 @@ spec fn is_total_in(total: Total, entry: Entry, telegram: Telegram) -> Bool {
     and amounts.is_in_billed_unit(total.amount, sent, reading.unit)
     and is_stamp_for(total.stamp, storage_of(entry), telegram.entries)
     and total.is_saved == (storage_of(entry) != 0)
+}
+
+// The same as `is_stamp_for` and `has_come`, once the records that count have been picked out.
+spec fn is_dated(stamp: Stamp, storage: u64, own_day: OwnDay, records: [Counted]) -> Bool {
+  is_stamp_among(stamp, storage, records) and match own_day {
+    :named(today) => stamp.day <= today
+    :unnamed => true
+    :undecoded_clock => storage != 0
+  }
 }
