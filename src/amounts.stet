@@ -12,7 +12,8 @@ pub fn in_billed_unit(number: Number, unit: Str) -> Amount {
   Amount { number: Number { ..number, exponent }.simplified(), unit: billed_unit }
 }
 
-// The unit that a total is given in, and the power of ten that takes it there.
+// The unit that a total is given in, and the power of ten that takes it there. The units on the
+// left are spelled as in units.stet.
 table conversion(unit: Str) -> (Str, Int) {
   "Wh"  => ("kWh", -3)
   "MWh" => ("kWh", 3)

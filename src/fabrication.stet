@@ -1,6 +1,7 @@
 // Finds the fabrication number that tells apart two meters with one meter number.
 import ./counting { counted, counts, storage_of }
 import ./telegram { Entry, Telegram }
+import ./units
 
 // The first that counts and has storage 0, as the readings show it.
 pub fn number_in(telegram: Telegram) -> Text? {
@@ -12,7 +13,7 @@ pub fn number_in(telegram: Telegram) -> Text? {
 
   for entry in telegram.entries {
     :decoded(reading) = entry.outcome else continue
-    if reading.quantity == "fabrication number" and counted(entry)?.storage == 0 {
+    if reading.quantity == units.fabrication_number and counted(entry)?.storage == 0 {
       return reading.value.text()
     }
   }

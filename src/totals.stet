@@ -3,6 +3,7 @@ import ./amounts { Amount }
 import ./counting { Counted, counts, storage_of }
 import ./dating { OwnDay, Stamp, has_come, has_undecoded_clock, is_stamp_among, is_stamp_for }
 import ./telegram { Entry, Telegram }
+import ./units
 
 pub data Total { amount: Amount, stamp: Stamp, is_saved: Bool }
   where amount.number.coefficient.sign() >= 0
@@ -76,8 +77,8 @@ fn total_in(record: Counted, quantity: Str, own_day: OwnDay, records: [Counted])
 }
 
 table billed_quantity(medium: u8) -> Str {
-  0x06 or 0x07 or 0x15 or 0x16 => "volume"  // Warm water, water, hot water and cold water.
-  else                         => "energy"
+  0x06 or 0x07 or 0x15 or 0x16 => units.volume  // Warm water, water, hot water and cold water.
+  else                         => units.energy
 }
 
 spec fn is_billed(entry: Entry, medium: u8) -> Bool {

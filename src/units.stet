@@ -35,6 +35,14 @@ pub data Definition {
   kind: Kind = :amount,
 }
 
+// These names aren't only shown: a bill finds its records by them. So a code that's given one of
+// them below is billed, and its unit has to be one that amounts.stet and energy.stet know. Those
+// recognize Wh, MWh, J, GJ and Mcal by their spelling. The claims about bills spell out all of
+// these words for themselves.
+pub const energy = "energy"
+pub const volume = "volume"
+pub const fabrication_number = "fabrication number"
+
 pub fn standard(code: Code) -> Definition? {
   // Only an amount has a unit.
   claim if result is some(definition) { definition.kind is :amount or definition.unit.is_empty() }
@@ -49,9 +57,9 @@ pub fn standard(code: Code) -> Definition? {
 }
 
 table primary(n: Int) -> Definition? {
-  0x00..=0x07 => amount("energy", "Wh", n % 8 - 3)
-  0x08..=0x0f => amount("energy", "J", n % 8)
-  0x10..=0x17 => amount("volume", "m3", n % 8 - 6)
+  0x00..=0x07 => amount(energy, "Wh", n % 8 - 3)
+  0x08..=0x0f => amount(energy, "J", n % 8)
+  0x10..=0x17 => amount(volume, "m3", n % 8 - 6)
   0x18..=0x1f => amount("mass", "kg", n % 8 - 3)
   0x20..=0x23 => duration("on time", n % 4)
   0x24..=0x27 => duration("operating time", n % 4)
@@ -71,17 +79,17 @@ table primary(n: Int) -> Definition? {
   0x6e        => unitless("heat cost allocator units", :amount)
   0x70..=0x73 => duration("averaging duration", n % 4)
   0x74..=0x77 => duration("actuality duration", n % 4)
-  0x78        => unitless("fabrication number", :identifier)
+  0x78        => unitless(fabrication_number, :identifier)
   0x79        => unitless("enhanced identification", :identifier)
   0x7a        => unitless("bus address", :count)
   else        => none
 }
 
 table extension_fb(n: Int) -> Definition? {
-  0x00..=0x01 => amount("energy", "MWh", n % 2 - 1)
-  0x08..=0x09 => amount("energy", "GJ", n % 2 - 1)
-  0x0c..=0x0f => amount("energy", "Mcal", n % 4 - 1)
-  0x10..=0x11 => amount("volume", "m3", n % 2 + 2)
+  0x00..=0x01 => amount(energy, "MWh", n % 2 - 1)
+  0x08..=0x09 => amount(energy, "GJ", n % 2 - 1)
+  0x0c..=0x0f => amount(energy, "Mcal", n % 4 - 1)
+  0x10..=0x11 => amount(volume, "m3", n % 2 + 2)
   0x18..=0x19 => amount("mass", "t", n % 2 + 2)
   0x28..=0x29 => amount("power", "MW", n % 2 - 1)
   0x30..=0x31 => amount("power", "GJ/h", n % 2 - 1)
