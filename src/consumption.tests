@@ -1,26 +1,8 @@
-import ./dating { Stamp }
-import ./sample_values { day, exact, first_day, last_day, year }
-
-fn current(date: Str, second: Int, digits: Str, unit: Str = "kWh") -> Total {
-  Total {
-    amount: Amount { number: exact(digits), unit },
-    stamp: Stamp { day: day(date), second },
-    is_saved: false,
-  }
-}
-
-fn saved(date: Str, digits: Str, unit: Str = "kWh", second: Int = 0) -> Total {
-  Total { ..current(date, second, digits, unit), is_saved: true }
-}
+import ./history { current, history_of, saved }
+import ./sample_values { first_day, last_day, year }
 
 fn shown(amount: Amount?) -> Text {
   if amount is some(known) { "{known.number} {known.unit}" } else { "?" }
-}
-
-fn history_of(totals: [Total]) -> History {
-  var history = History()
-  for total in totals { history.add(total) }
-  history
 }
 
 fn expect_balance(totals: [Total], expected: Str) {
@@ -110,14 +92,4 @@ test "a fall is seen across days that are passed over, and however small it is" 
     ends + passed_over + [almost_three],
     "1 kWh to 5 kWh: the total went down on 2026-04-01",
   )
-}
-
-test "a day's repeated and outranked totals aren't kept" {
-  totals = [
-    current(last_day, 1, "1"),
-    current(last_day, 2, "2"),
-    saved(last_day, "3"),
-    saved(last_day, "3"),
-  ]
-  expect history_of(totals).choices.values().map(choice => shown(choice.amount)) == ["3 kWh"]
 }

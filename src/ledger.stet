@@ -1,7 +1,9 @@
 // Gathers what each meter's telegrams say about a billing period.
-import ./consumption { Balance, BillingPeriod, History }
+import ./billing_period { BillingPeriod }
+import ./consumption { Balance }
 import ./fabrication
 import ./header
+import ./history { History }
 import ./telegram { Telegram }
 import ./totals { Total }
 

@@ -6,7 +6,7 @@ import io
 import printf
 import system
 import time { Date }
-import ./consumption { BillingPeriod }
+import ./billing_period { BillingPeriod }
 import ./energy
 import ./ledger { Ledger, Meter, Row }
 import ./report { Format, Report }

@@ -2,7 +2,7 @@
 import big { Integer }
 import time { Date }
 import ./amounts { Amount }
-import ./consumption { BillingPeriod }
+import ./billing_period { BillingPeriod }
 import ./number { Number }
 
 // Keeps every digit as it's written, so "12.00" is 1200 × 10^-2. "3e2" is 3 × 10^2.

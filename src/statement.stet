@@ -3,7 +3,7 @@ import csv
 import json { Json }
 import unicode
 import ./amounts { Amount }
-import ./consumption { BillingPeriod }
+import ./billing_period { BillingPeriod }
 import ./ledger { Row }
 import ./number
 import ./report { Format }
