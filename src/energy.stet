@@ -1,7 +1,7 @@
 // Gives a meter's balance in the unit of energy that the user chose.
 import big
 import ./amounts { Amount }
-import ./consumption { Balance, Outcome }
+import ./billing { Balance, Outcome }
 import ./number { Number }
 
 pub table Unit   | symbol: Str {

@@ -1,4 +1,4 @@
-// The tests of consumption.stet show which totals are chosen, and use these helpers too.
+// The tests of billing.stet show which totals are chosen, and use these helpers too.
 import ./dating { Stamp }
 import ./sample_values { amount, day, exact, last_day }
 

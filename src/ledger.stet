@@ -1,29 +1,10 @@
 // Gathers what each meter's telegrams say about a billing period.
+import ./billing { Account, Balance, Bill, Meter }
 import ./billing_period { BillingPeriod }
-import ./consumption { Balance }
 import ./fabrication
 import ./header
-import ./history { History }
 import ./telegram { Telegram }
 import ./totals { Total }
-
-pub data Meter { id: Text, manufacturer: Text, medium: Text }
-
-Meter is Ordered
-
-// Only the period's days are in the history. The other two fields come from telegrams of any day.
-type Account {
-  history: History = History(),
-  fabrication_numbers: Set<Text> = Set(),
-  has_bad_status: Bool = false,
-}
-
-// Whether several meters have sent telegrams under this one's number.
-fn Account.is_shared(self) -> Bool {
-  claim result == any one in @fabrication_numbers, other in @fabrication_numbers { one != other }
-
-  @fabrication_numbers.size > 1
-}
 
 pub type Ledger { pub readonly period: BillingPeriod, accounts: Map<Meter, Account> }
 
@@ -32,14 +13,14 @@ pub fn Ledger.new(period: BillingPeriod) -> Ledger { Ledger { period, accounts: 
 pub fn Ledger.add(edit self, telegram: Telegram) {
   claim @period == old @period
   claim every owner: Meter {
-    @accounts.has(owner) == ((old @accounts).has(owner) or owner.sent(telegram))
+    @accounts.has(owner) == ((old @accounts).has(owner) or is_sender(owner, telegram))
   }
 
   // The period's totals go to the meter that sent them and to no other, and none is lost.
   claim every owner: Meter, total: Total {
     @holds(owner, total)
       == ((old self).holds(owner, total)
-        or (owner.sent(telegram)
+        or (is_sender(owner, telegram)
           and totals.of(telegram).has(total)
           and @period.from <= total.stamp.day <= @period.to))
   }
@@ -47,13 +28,13 @@ pub fn Ledger.add(edit self, telegram: Telegram) {
   claim every owner: Meter {
     @has_bad_status(owner)
       == ((old self).has_bad_status(owner)
-        or (owner.sent(telegram) and telegram.header.status != 0))
+        or (is_sender(owner, telegram) and telegram.header.status != 0))
   }
 
   claim every owner: Meter, number: Text {
     @has_fabrication_number(owner, number)
       == ((old self).has_fabrication_number(owner, number)
-        or (owner.sent(telegram) and fabrication.number_in(telegram) == number))
+        or (is_sender(owner, telegram) and fabrication.number_in(telegram) == number))
   }
 
   sender = telegram.header
@@ -75,39 +56,28 @@ pub fn Ledger.add(edit self, telegram: Telegram) {
   }
 }
 
-pub data Row { meter: Meter, balance: Balance, has_bad_status: Bool }
+pub fn Ledger.bills(self) -> List<Bill> {
+  claim result.map(bill => bill.meter) == @accounts.keys().sorted()
 
-pub fn Ledger.rows(self) -> List<Row> {
-  claim result.map(row => row.meter) == @accounts.keys().sorted()
-
-  // A row is worked out from its own meter's account alone.
-  claim every row in result {
-    @accounts.get(row.meter) is some(own)
-      and row.has_bad_status == own.has_bad_status
+  // A bill is worked out from its own meter's account alone.
+  claim every bill in result {
+    @accounts.get(bill.meter) is some(own)
+      and bill.has_bad_status == own.has_bad_status
       and if own.is_shared() {
-        row.balance
+        bill.balance
           is Balance { start: none, end: none, outcome: :unknown(:fabrication_numbers_differ) }
       } else {
-        row.balance == consumption.balance(own.history, @period)
+        bill.balance == billing.balance(own.history, @period)
       }
   }
 
-  @accounts.keys().sorted().map(meter => {
-    account = @accounts[meter]
-    balance = if account.is_shared() {
-      Balance { start: none, end: none, outcome: :unknown(:fabrication_numbers_differ) }
-    } else {
-      consumption.balance(account.history, @period)
-    }
-
-    Row { meter, balance, has_bad_status: account.has_bad_status }
-  })
+  @accounts.keys().sorted().map(meter => Bill(meter, @accounts[meter], @period))
 }
 
-spec fn Meter.sent(self, telegram: Telegram) -> Bool {
-  @id == telegram.header.id
-    and @manufacturer == telegram.header.manufacturer
-    and @medium == header.medium_name(telegram.header.medium)
+spec fn is_sender(meter: Meter, telegram: Telegram) -> Bool {
+  meter.id == telegram.header.id
+    and meter.manufacturer == telegram.header.manufacturer
+    and meter.medium == header.medium_name(telegram.header.medium)
 }
 
 spec fn Ledger.holds(self, meter: Meter, total: Total) -> Bool {

@@ -14,7 +14,7 @@ fn ledger_of(lines: [Text]) -> Ledger {
 }
 
 fn outcomes(lines: [Text]) -> List<Text> {
-  ledger_of(lines).rows().map(row => match row.balance.outcome {
+  ledger_of(lines).bills().map(bill => match bill.balance.outcome {
     :consumed(amount) => "{amount}"
     :unknown(problem) => "{problem}"
   })
@@ -40,14 +40,14 @@ test "a total never comes from a meter with another number, manufacturer or medi
 }
 
 test "meters are sorted as text by number, then manufacturer, then medium" {
-  rows = ledger_of([
+  bills = ledger_of([
     answer_from(10, "", medium: cooling),
     answer_from(9, "", medium: cooling, manufacturer: :lug),
     answer_from(9, "", medium: heat),
     answer_from(9, "", medium: cooling),
-  ]).rows()
+  ]).bills()
 
-  expect rows.map(row => "{row.meter.id} {row.meter.manufacturer} {row.meter.medium}") == [
+  expect bills.map(bill => "{bill.meter.id} {bill.meter.manufacturer} {bill.meter.medium}") == [
     "00000009 KAM cooling (outlet)",
     "00000009 KAM heat (outlet)",
     "00000009 LUG cooling (outlet)",
@@ -58,12 +58,12 @@ test "meters are sorted as text by number, then manufacturer, then medium" {
 test "any status but ok marks its own meter, even in a telegram with no total" {
   status = u8(1) << each(0..8)
   lines = [answer_from(1, "", status: status), answer_from(1, start), answer_from(2, start)]
-  expect ledger_of(lines).rows().map(row => row.has_bad_status) == [true, false]
+  expect ledger_of(lines).bills().map(bill => bill.has_bad_status) == [true, false]
 }
 
 test "the totals of days outside the period aren't kept" {
   ledger = ledger_of([answer_from(1, "41 06 0A 42 6C 3E 3C 01 06 0C 02 6C 61 31")])
   wider = BillingPeriod { from: day("2025-12-30"), to: day("2027-01-01") }
-  balance = consumption.balance(ledger.accounts.values()[0].history, wider)
+  balance = billing.balance(ledger.accounts.values()[0].history, wider)
   expect balance.start is none and balance.end is none
 }

@@ -6,9 +6,10 @@ import io
 import printf
 import system
 import time { Date }
+import ./billing { Bill, Meter }
 import ./billing_period { BillingPeriod }
 import ./energy
-import ./ledger { Ledger, Meter, Row }
+import ./ledger { Ledger }
 import ./report { Format, Report }
 import ./statement
 import ./unit_table { UnitTable }
@@ -93,37 +94,37 @@ fn show_readings(options: Options, known: UnitTable) -> u8 {
 
 fn describe(meter: Meter) -> Text { "meter {meter.id}, {meter.manufacturer}, {meter.medium}" }
 
-// Nothing may be rounded, so a row that can't be converted exactly keeps its own unit. Returns a
+// Nothing may be rounded, so a bill that can't be converted exactly keeps its own unit. Returns a
 // warning for each of those.
-fn convert_energies(edit rows: List<Row>, unit: energy.Unit) -> List<Text> {
+fn convert_energies(edit bills: List<Bill>, unit: energy.Unit) -> List<Text> {
   var warnings = List<Text>()
-  for edit row in rows {
-    if energy.convert(row.balance, unit) is some(converted) {
-      row.balance = converted
+  for edit bill in bills {
+    if energy.convert(bill.balance, unit) is some(converted) {
+      bill.balance = converted
     } else {
-      warnings.push("{describe(row.meter)}: not converted: it would have to be rounded in {unit}")
+      warnings.push("{describe(bill.meter)}: not converted: it would have to be rounded in {unit}")
     }
   }
 
   warnings
 }
 
-fn show_consumption(options: Options, period: BillingPeriod, known: UnitTable) -> u8 {
+fn show_bills(options: Options, period: BillingPeriod, known: UnitTable) -> u8 {
   var ledger = Ledger(period)
   var exit_code = decode_captures(options.files, (source, line) => {
     report.for_billing(source, line, known, edit ledger)
   })
 
-  var rows = ledger.rows(), warnings = List<Text>()
-  if options.energy is some(unit) { warnings = convert_energies(edit rows, unit) }
-  io.with_stdout(add => add(statement.render(rows, period, options.format))) catch e {
+  var bills = ledger.bills(), warnings = List<Text>()
+  if options.energy is some(unit) { warnings = convert_energies(edit bills, unit) }
+  io.with_stdout(add => add(statement.render(bills, period, options.format))) catch e {
     return complain(exit_unusable, "{e}")
   }
 
   for warning in warnings { _ = complain(0, warning) }
-  for row in rows {
-    if row.balance.outcome is :unknown(problem) {
-      meter = describe(row.meter)
+  for bill in bills {
+    if bill.balance.outcome is :unknown(problem) {
+      meter = describe(bill.meter)
       exit_code = max(exit_code, complain(exit_refused, "{meter}: no consumption: {problem}"))
     }
   }
@@ -135,5 +136,5 @@ fn main() -> u8 {
   options = cli.read<Options>("mbus") catch e { return cli.report(e) }
   known = load_units(options.units) catch e { return complain(exit_unusable, e.message) }
   (some(from), some(to)) = (options.from, options.to) else return show_readings(options, known)
-  show_consumption(options, BillingPeriod { from, to }, known)
+  show_bills(options, BillingPeriod { from, to }, known)
 }

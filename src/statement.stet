@@ -3,8 +3,8 @@ import csv
 import json { Json }
 import unicode
 import ./amounts { Amount }
+import ./billing { Bill }
 import ./billing_period { BillingPeriod }
-import ./ledger { Row }
 import ./number
 import ./report { Format }
 import ./rows { cell }
@@ -29,8 +29,8 @@ const headings: List<Text> = [
 
 const alignments: List<unicode.Align> = [:left, :left, :left, :left, :left, :right, :right, :right]
 
-pub fn render(rows: [Row], period: BillingPeriod, format: Format) -> Text {
-  lines = rows.map(row => line_for(row, period))
+pub fn render(bills: [Bill], period: BillingPeriod, format: Format) -> Text {
+  lines = bills.map(bill => line_for(bill, period))
   match format {
     :table => unicode.format_table([headings] + lines.map(line => cells(line)), alignments)
     :csv => as_csv(lines)
@@ -46,48 +46,38 @@ fn as_csv(lines: [Line]) -> Text {
   sheet.take_text()
 }
 
-fn line_for(row: Row, period: BillingPeriod) -> Line {
-  claim result.meter == row.meter.id
-    and result.manufacturer == row.meter.manufacturer
-    and result.medium == row.meter.medium
-  claim shows(result.start, row.balance.start)
-  claim shows(result.end, row.balance.end)
+fn line_for(bill: Bill, period: BillingPeriod) -> Line {
+  claim result.meter == bill.meter.id
+    and result.manufacturer == bill.meter.manufacturer
+    and result.medium == bill.meter.medium
+  claim shows(result.start, bill.balance.start)
+  claim shows(result.end, bill.balance.end)
 
   // The row's unit is that of every number in it.
-  claim if row.balance.start is some(start) { result.unit == start.unit }
-  claim if row.balance.end is some(end) { result.unit == end.unit }
+  claim if bill.balance.start is some(start) { result.unit == start.unit }
+  claim if bill.balance.end is some(end) { result.unit == end.unit }
   claim (result.unit is none)
     == (result.start is none and result.end is none and result.consumption is none)
-  claim match row.balance.outcome {
+  claim match bill.balance.outcome {
     :consumed(used) => result.consumption is some(figure)
       and number.spells(figure, used)
-      and (result.note is not none) == row.has_bad_status
+      and (result.note is not none) == bill.has_bad_status
     :unknown(problem) => result.consumption is none and result.note == problem.text()
   }
 
-  balance = row.balance
-  var line = Line {
-    meter: row.meter.id,
-    manufacturer: row.meter.manufacturer,
-    medium: row.meter.medium,
+  balance = bill.balance
+  Line {
+    meter: bill.meter.id,
+    manufacturer: bill.meter.manufacturer,
+    medium: bill.meter.medium,
     from: period.from.text(),
     to: period.to.text(),
     start: balance.start?.number.text(),
     end: balance.end?.number.text(),
-    consumption: none,
+    consumption: if balance.outcome is :consumed(used) { used.text() } else { none },
     unit: balance.unit(),
-    note: none,
+    note: bill.note(),
   }
-
-  match balance.outcome {
-    :unknown(problem) => line.note = problem.text()
-    :consumed(amount) => {
-      line.consumption = amount.text()
-      if row.has_bad_status { line.note = "check the meter's status" }
-    }
-  }
-
-  line
 }
 
 fn cells(line: Line) -> List<Text> {

@@ -1,9 +1,8 @@
-import ./consumption { Balance }
-import ./ledger { Meter }
+import ./billing { Balance, Meter }
 import ./sample_values { amount, exact, year }
 
 // Every meter has a bad status, which is only noted if nothing else is.
-fn sample() -> List<Row> {
+fn sample() -> List<Bill> {
   meter = Meter { id: "00000001", manufacturer: "KAM", medium: "water" }
   [
     Balance {
@@ -13,7 +12,7 @@ fn sample() -> List<Row> {
     },
     Balance { start: none, end: amount("0.5 m3"), outcome: :unknown(:no_total(year.from)) },
     Balance { start: none, end: none, outcome: :unknown(:units_differ) },
-  ].map(balance => Row { meter, balance, has_bad_status: true })
+  ].map(balance => Bill { meter, balance, has_bad_status: true })
 }
 
 test "the table has its numbers to the right" {

@@ -1,10 +1,53 @@
-// One meter's consumption between two days.
+// Makes one meter's bill. Its note is the first that applies, and all of them are decided here, in
+// this order:
+// 1. `Bill.new`: the fabrication numbers differ.
+// 2. `balance`: the first day, and then the last, has no total or has totals that disagree.
+// 3. `between`: the units differ, the end is below the start, or the total fell on some day.
+// 4. `Bill.note`: the meter's status isn't ok. Only this one leaves the consumption standing.
 import time { Date }
 import ./amounts { Amount }
 import ./billing_period { BillingPeriod }
 import ./history { History, disagree_on, falls_on, is_first_fall, is_missing, is_total_for }
 import ./number { Number }
 import ./totals { Total }
+
+pub data Meter { id: Text, manufacturer: Text, medium: Text }
+
+Meter is Ordered
+
+// What a meter's telegrams said. Only the period's days are in the history. The other two fields
+// come from telegrams of any day.
+pub data Account {
+  history: History = History(),
+  fabrication_numbers: Set<Text> = Set(),
+  has_bad_status: Bool = false,
+}
+
+// Whether several meters have sent telegrams under this one's number.
+pub fn Account.is_shared(self) -> Bool {
+  claim result == any one in @fabrication_numbers, other in @fabrication_numbers { one != other }
+
+  @fabrication_numbers.size > 1
+}
+
+pub data Bill { meter: Meter, balance: Balance, has_bad_status: Bool }
+
+pub fn Bill.new(meter: Meter, account: Account, period: BillingPeriod) -> Bill {
+  figures = if account.is_shared() {
+    Balance { start: none, end: none, outcome: :unknown(:fabrication_numbers_differ) }
+  } else {
+    balance(account.history, period)
+  }
+
+  Bill { meter, balance: figures, has_bad_status: account.has_bad_status }
+}
+
+pub fn Bill.note(self) -> Text? {
+  match @balance.outcome {
+    :unknown(problem) => problem.text()
+    :consumed(_) => if @has_bad_status { "check the meter's status" } else { none }
+  }
+}
 
 // Why there's no consumption.
 pub type Problem =
