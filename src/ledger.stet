@@ -1,16 +1,27 @@
 // Gathers what each meter's telegrams say about a billing period.
 import ./billing { Account, Balance, Bill, Meter }
 import ./billing_period { BillingPeriod }
+import ./capture { Verdict }
 import ./fabrication
 import ./header
+import ./hex
 import ./telegram { Telegram }
 import ./totals { Total }
+import ./unit_table { UnitTable }
 
 pub type Ledger { pub readonly period: BillingPeriod, accounts: Map<Meter, Account> }
 
 pub fn Ledger.new(period: BillingPeriod) -> Ledger { Ledger { period, accounts: Map() } }
 
-pub fn Ledger.add(edit self, telegram: Telegram) {
+// Adds the line's telegram, if it has one that can be decoded.
+pub fn Ledger.add_line(edit self, line: [u8], known: UnitTable) -> Verdict {
+  bytes = hex.parse(line) catch problem { return :refused("{problem}") }
+  content = capture.content_of(bytes, known)
+  if content is :answer(decoded) { @add(decoded) }
+  content.verdict()
+}
+
+fn Ledger.add(edit self, telegram: Telegram) {
   claim @period == old @period
   claim every owner: Meter {
     @accounts.has(owner) == ((old @accounts).has(owner) or is_sender(owner, telegram))

@@ -1,13 +1,10 @@
-import ./hex
 import ./sample_values { day, year }
 import ./samples { answer_from, cooling, heat }
-import ./unit_table { UnitTable }
 
 fn ledger_of(lines: [Text]) -> Ledger {
   var ledger = Ledger(year)
   for line in lines {
-    bytes = hex.parse(line)
-    ledger.add(telegram.decode(bytes, UnitTable.standard()))
+    expect ledger.add_line(line, UnitTable.standard()) is :decoded
   }
 
   ledger

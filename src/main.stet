@@ -8,9 +8,10 @@ import system
 import time { Date }
 import ./billing { Bill, Meter }
 import ./billing_period { BillingPeriod }
+import ./capture { Verdict }
 import ./energy
 import ./ledger { Ledger }
-import ./report { Format, Report }
+import ./report { Format }
 import ./statement
 import ./unit_table { UnitTable }
 
@@ -34,11 +35,29 @@ Options is cli.Cli {
   files as "FILE", format as "-f --format", units as "-u --units", energy as "--energy UNIT"
 }
 
+// What the options ask of a billing period.
+data BillRequest { period: BillingPeriod, format: statement.Format, energy: energy.Unit? }
+
+fn Options.bill_request(self) -> BillRequest? {
+  period = BillingPeriod { from: try @from, to: try @to }
+  format: statement.Format = match @format {
+    :table => :table
+    :csv => :csv
+    :json => :json
+    :explain => never  // The options' own rules refuse it.
+  }
+
+  BillRequest { period, format, energy: @energy }
+}
+
 const exit_refused: u8 = 1
 const exit_unusable: u8 = 2
 
+fn warn(message: Str) { Log.line("mbus: {system.unquoted_line(message)}") }
+
 fn complain(exit_code: u8, message: Str) -> u8 {
-  io.report(exit_code, "mbus: {system.unquoted_line(message)}")
+  warn(message)
+  exit_code
 }
 
 data UnusableTable { message: Text }
@@ -51,18 +70,18 @@ fn load_units(file: cli.File?) -> UnitTable fails UnusableTable {
   }
 }
 
-// Prints a report for each line, carrying on after one that's refused, and returns the exit code.
-fn decode_capture(file: cli.File?, handle: fn(Str, [u8]) -> Report) -> u8 {
+// Passes each line to `handle` with its source, as in "capture.hex:3". Complains of one that's
+// refused, carries on, and returns the exit code.
+fn read_capture(file: cli.File?, handle: fn(Str, [u8]) -> Verdict fails io.Error) -> u8 {
   name = if file is some(named) { printf.replace_control_chars(named.text()) } else { "stdin" }
   var exit_code = u8(0), line_number = 0, has_telegram = false
   io.reader_or_stdin(file?.path()).each_line(line => {
     line_number += 1
     source = "{name}:{line_number}"
-    outcome = handle(source, line)
-    has_telegram = has_telegram or outcome.is_telegram
-    io.with_stdout(add => add(outcome.output))
-    if outcome.problem is some(problem) {
-      exit_code = complain(exit_refused, "{source}: no readings: {problem}")
+    verdict = handle(source, line)
+    has_telegram = has_telegram or verdict is not :skipped
+    if verdict is :refused(reason) {
+      exit_code = complain(exit_refused, "{source}: no readings: {reason}")
     }
   }) catch e {
     return complain(exit_unusable, "{e}")
@@ -71,24 +90,26 @@ fn decode_capture(file: cli.File?, handle: fn(Str, [u8]) -> Report) -> u8 {
   if has_telegram { exit_code } else { complain(exit_refused, "{name}: no telegram from a meter") }
 }
 
-fn decode_captures(files: [cli.FileOrDash], handle: fn(Str, [u8]) -> Report) -> u8 {
-  if files.is_empty() { return decode_capture(none, handle) }
+fn read_captures(files: [cli.FileOrDash], handle: fn(Str, [u8]) -> Verdict fails io.Error) -> u8 {
+  if files.is_empty() { return read_capture(none, handle) }
 
   var exit_code = u8(0)
   for file in files {
-    exit_code = max(exit_code, decode_capture(file.file(), handle))
+    exit_code = max(exit_code, read_capture(file.file(), handle))
   }
 
   exit_code
 }
 
-fn show_readings(options: Options, known: UnitTable) -> u8 {
-  io.with_stdout(add => add(report.heading(options.format))) catch e {
+fn show_readings(files: [cli.FileOrDash], format: Format, known: UnitTable) -> u8 {
+  io.with_stdout(add => add(report.heading(format))) catch e {
     return complain(exit_unusable, "{e}")
   }
 
-  decode_captures(options.files, (source, line) => {
-    report.for_line(source, line, options.format, known)
+  read_captures(files, (source, line) => {
+    shown = report.for_line(source, line, format, known)
+    io.with_stdout(add => add(shown.output))
+    shown.verdict
   })
 }
 
@@ -109,19 +130,16 @@ fn convert_energies(edit bills: List<Bill>, unit: energy.Unit) -> List<Text> {
   warnings
 }
 
-fn show_bills(options: Options, period: BillingPeriod, known: UnitTable) -> u8 {
-  var ledger = Ledger(period)
-  var exit_code = decode_captures(options.files, (source, line) => {
-    report.for_billing(source, line, known, edit ledger)
-  })
-
+fn show_bills(files: [cli.FileOrDash], request: BillRequest, known: UnitTable) -> u8 {
+  var ledger = Ledger(request.period)
+  var exit_code = read_captures(files, (_, line) => ledger.add_line(line, known))
   var bills = ledger.bills(), warnings = List<Text>()
-  if options.energy is some(unit) { warnings = convert_energies(edit bills, unit) }
-  io.with_stdout(add => add(statement.render(bills, period, options.format))) catch e {
+  if request.energy is some(unit) { warnings = convert_energies(edit bills, unit) }
+  io.with_stdout(add => add(statement.render(bills, request.period, request.format))) catch e {
     return complain(exit_unusable, "{e}")
   }
 
-  for warning in warnings { _ = complain(0, warning) }
+  for warning in warnings { warn(warning) }
   for bill in bills {
     if bill.balance.outcome is :unknown(problem) {
       meter = describe(bill.meter)
@@ -135,6 +153,6 @@ fn show_bills(options: Options, period: BillingPeriod, known: UnitTable) -> u8 {
 fn main() -> u8 {
   options = cli.read<Options>("mbus") catch e { return cli.report(e) }
   known = load_units(options.units) catch e { return complain(exit_unusable, e.message) }
-  (some(from), some(to)) = (options.from, options.to) else return show_readings(options, known)
-  show_bills(options, BillingPeriod { from, to }, known)
+  request = options.bill_request() else return show_readings(options.files, options.format, known)
+  show_bills(options.files, request, known)
 }

@@ -32,7 +32,7 @@ fn expect_refused(records: [u8]) {
   line = answer(hex.spaced(records))
   for format in [Format.table, :csv, :json] {
     report = for_line("capture:1", line, format, UnitTable.standard())
-    expect report.output.is_empty() and report.problem is not none
+    expect report.output.is_empty() and report.verdict is :refused(_)
   }
 }
 
@@ -41,7 +41,7 @@ fn expect_shown(records: [u8], expected: [Expected]) {
   known = unit_table.parse(model.user_table)
   for format in Format.all {
     report = for_line("capture:1", line, format, known)
-    expect report.problem is none
+    expect report.verdict is :decoded
     match format {
       :table => expect_table(report.output, expected)
       :csv => expect_csv(report.output, expected)

@@ -6,10 +6,10 @@ import ./amounts { Amount }
 import ./billing { Bill }
 import ./billing_period { BillingPeriod }
 import ./number
-import ./report { Format }
-import ./rows { cell }
 
-// A row as it's written. An empty field is none.
+pub type Format = table | csv | json
+
+// A bill as it's written. An empty field is none.
 data Line is Json {
   meter: Text,
   manufacturer: Text,
@@ -35,7 +35,6 @@ pub fn render(bills: [Bill], period: BillingPeriod, format: Format) -> Text {
     :table => unicode.format_table([headings] + lines.map(line => cells(line)), alignments)
     :csv => as_csv(lines)
     :json => lines.map(line => "{json.encode(line)}\n").join("")
-    :explain => panic("the options refuse to explain a billing period")
   }
 }
 
@@ -87,11 +86,11 @@ fn cells(line: Line) -> List<Text> {
     line.medium,
     line.from,
     line.to,
-    cell(line.start),
-    cell(line.end),
-    cell(line.consumption),
-    cell(line.unit),
-    cell(line.note),
+    line.start else "",
+    line.end else "",
+    line.consumption else "",
+    line.unit else "",
+    line.note else "",
   ]
 }
 
