@@ -6,13 +6,13 @@ import io
 import printf
 import system
 import time { Date }
+import ./bill_output
 import ./billing { Bill, Meter }
 import ./billing_period { BillingPeriod }
 import ./capture { Verdict }
 import ./energy
 import ./ledger { Ledger }
-import ./report { Format }
-import ./statement
+import ./readings_output { Format }
 import ./unit_table { UnitTable }
 
 // Decodes wired M-Bus telegrams, written in hexadecimal with one on each line. With no FILE, it
@@ -36,11 +36,11 @@ Options is cli.Cli {
 }
 
 // What the options ask of a billing period.
-data BillRequest { period: BillingPeriod, format: statement.Format, energy: energy.Unit? }
+data BillRequest { period: BillingPeriod, format: bill_output.Format, energy: energy.Unit? }
 
 fn Options.bill_request(self) -> BillRequest? {
   period = BillingPeriod { from: try @from, to: try @to }
-  format: statement.Format = match @format {
+  format: bill_output.Format = match @format {
     :table => :table
     :csv => :csv
     :json => :json
@@ -102,14 +102,14 @@ fn read_captures(files: [cli.FileOrDash], handle: fn(Str, [u8]) -> Verdict fails
 }
 
 fn show_readings(files: [cli.FileOrDash], format: Format, known: UnitTable) -> u8 {
-  io.with_stdout(add => add(report.heading(format))) catch e {
+  io.with_stdout(add => add(readings_output.heading(format))) catch e {
     return complain(exit_unusable, "{e}")
   }
 
   read_captures(files, (source, line) => {
-    shown = report.for_line(source, line, format, known)
-    io.with_stdout(add => add(shown.output))
-    shown.verdict
+    report = readings_output.for_line(source, line, format, known)
+    io.with_stdout(add => add(report.output))
+    report.verdict
   })
 }
 
@@ -135,7 +135,7 @@ fn show_bills(files: [cli.FileOrDash], request: BillRequest, known: UnitTable) -
   var exit_code = read_captures(files, (_, line) => ledger.add_line(line, known))
   var bills = ledger.bills(), warnings = List<Text>()
   if request.energy is some(unit) { warnings = convert_energies(edit bills, unit) }
-  io.with_stdout(add => add(statement.render(bills, request.period, request.format))) catch e {
+  io.with_stdout(add => add(bill_output.render(bills, request.period, request.format))) catch e {
     return complain(exit_unusable, "{e}")
   }
 

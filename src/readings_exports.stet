@@ -2,7 +2,7 @@
 import csv
 import json { Json }
 import ./header
-import ./rows { Row, cell }
+import ./readings_rows { Row, cell }
 import ./telegram { Telegram }
 
 pub const csv_heading = "source,meter,manufacturer,medium,meter_status,record,status,period,"
@@ -12,7 +12,7 @@ pub const csv_heading = "source,meter,manufacturer,medium,meter_status,record,st
 pub fn as_csv(source: Str, telegram: Telegram) -> Text {
   meter = telegram.header
   var sheet = csv.Writer.for_people(',', line_ending: :lf)
-  for row in rows.of(telegram) {
+  for row in readings_rows.of(telegram) {
     sheet.write_row([
       source,
       meter.id,
@@ -61,7 +61,7 @@ pub fn as_json(source: Str, telegram: Telegram) -> Text {
     meter_status: meter.status_text(),
     address: telegram.address,
     access_number: meter.access_number,
-    records: rows.of(telegram),
+    records: readings_rows.of(telegram),
   }
 
   "{json.encode(object)}\n"

@@ -1,4 +1,4 @@
-// A billing period's rows as a table, CSV or JSON.
+// A billing period's bills as a table, CSV or JSON, with a row for each.
 import csv
 import json { Json }
 import unicode
@@ -10,7 +10,7 @@ import ./number
 pub type Format = table | csv | json
 
 // A bill as it's written. An empty field is none.
-data Line is Json {
+data WrittenBill is Json {
   meter: Text,
   manufacturer: Text,
   medium: Text,
@@ -30,7 +30,7 @@ const headings: List<Text> = [
 const alignments: List<unicode.Align> = [:left, :left, :left, :left, :left, :right, :right, :right]
 
 pub fn render(bills: [Bill], period: BillingPeriod, format: Format) -> Text {
-  lines = bills.map(bill => line_for(bill, period))
+  lines = bills.map(bill => written(bill, period))
   match format {
     :table => unicode.format_table([headings] + lines.map(line => cells(line)), alignments)
     :csv => as_csv(lines)
@@ -38,14 +38,14 @@ pub fn render(bills: [Bill], period: BillingPeriod, format: Format) -> Text {
   }
 }
 
-fn as_csv(lines: [Line]) -> Text {
+fn as_csv(lines: [WrittenBill]) -> Text {
   var sheet = csv.Writer.for_people(',', line_ending: :lf)
   sheet.write_row(headings)
   for line in lines { sheet.write_row(cells(line)) }
   sheet.take_text()
 }
 
-fn line_for(bill: Bill, period: BillingPeriod) -> Line {
+fn written(bill: Bill, period: BillingPeriod) -> WrittenBill {
   claim result.meter == bill.meter.id
     and result.manufacturer == bill.meter.manufacturer
     and result.medium == bill.meter.medium
@@ -65,7 +65,7 @@ fn line_for(bill: Bill, period: BillingPeriod) -> Line {
   }
 
   balance = bill.balance
-  Line {
+  WrittenBill {
     meter: bill.meter.id,
     manufacturer: bill.meter.manufacturer,
     medium: bill.meter.medium,
@@ -79,7 +79,7 @@ fn line_for(bill: Bill, period: BillingPeriod) -> Line {
   }
 }
 
-fn cells(line: Line) -> List<Text> {
+fn cells(line: WrittenBill) -> List<Text> {
   [
     line.meter,
     line.manufacturer,

@@ -1,10 +1,10 @@
 // The readings to print for one line of a capture, in any of their four formats.
 import ./capture { Verdict }
 import ./explain
-import ./exports
 import ./frame
 import ./hex
-import ./listing
+import ./readings_exports
+import ./readings_table
 import ./telegram
 import ./unit_table { UnitTable }
 
@@ -12,7 +12,7 @@ pub type Format = table | csv | json | explain
 
 // What comes before the first telegram.
 pub fn heading(format: Format) -> Str {
-  if format is :csv { exports.csv_heading } else { "" }
+  if format is :csv { readings_exports.csv_heading } else { "" }
 }
 
 // The output is for standard output.
@@ -35,9 +35,9 @@ pub fn for_line(source: Str, line: [u8], format: Format, known: UnitTable) -> Re
   claim if hex.parse(line) returns sent and telegram.decode(sent, known) returns whole {
     result.verdict is :decoded
       and result.output == match format {
-        :table => listing.render(source, whole)
-        :csv => exports.as_csv(source, whole)
-        :json => exports.as_json(source, whole)
+        :table => readings_table.render(source, whole)
+        :csv => readings_exports.as_csv(source, whole)
+        :json => readings_exports.as_json(source, whole)
         :explain => explain.render(source, whole, known)
       }
   }
@@ -48,9 +48,9 @@ pub fn for_line(source: Str, line: [u8], format: Format, known: UnitTable) -> Re
 
   content = capture.content_of(bytes, known)
   output: Text = match (content, format) {
-    (:answer(decoded), :table) => listing.render(source, decoded)
-    (:answer(decoded), :csv) => exports.as_csv(source, decoded)
-    (:answer(decoded), :json) => exports.as_json(source, decoded)
+    (:answer(decoded), :table) => readings_table.render(source, decoded)
+    (:answer(decoded), :csv) => readings_exports.as_csv(source, decoded)
+    (:answer(decoded), :json) => readings_exports.as_json(source, decoded)
     (:answer(decoded), :explain) => explain.render(source, decoded, known)
     (:other_traffic(traffic), :explain) => "{source}: skipped {traffic}\n\n"
     (:refused(refusal), :explain) => explain.render_refusal(source, bytes, refusal)

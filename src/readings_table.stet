@@ -1,7 +1,7 @@
 // A telegram as a table for people to read.
 import unicode
 import ./header
-import ./rows { Row, cell }
+import ./readings_rows { Row, cell }
 import ./telegram { Telegram }
 
 const headings: List<Text> = [
@@ -24,7 +24,7 @@ pub fn render(source: Str, telegram: Telegram) -> Text {
   title = "{source}: meter {meter.id}, {meter.manufacturer} version {meter.version}, "
     + "{header.medium_name(meter.medium)}, status: {meter.status_text()}"
 
-  lines = rows.of(telegram).map(row => cells(row))
+  lines = readings_rows.of(telegram).map(row => cells(row))
   if lines.is_empty() { return "{title}\nno records\n\n" }
   "{title}\n{unicode.format_table([headings] + lines, alignments)}\n"
 }
