@@ -2,6 +2,7 @@
 import big
 import ./amounts { Amount }
 import ./billing { Balance, Outcome }
+import ./energy_lemmas
 import ./number { Number }
 
 pub table Unit   | symbol: Str {
@@ -88,7 +89,7 @@ fn Factor.apply(self, sent: Number) -> Number? {
   } by {
     if @is_ratio(from, to) {
       prove exact.is_fraction_of(sent, from, to)
-      number.simplifying_keeps_fraction(simple, exact, sent, from, to)
+      energy_lemmas.simplifying_keeps_fraction(simple, exact, sent, from, to)
     }
   }
 
@@ -122,7 +123,7 @@ proof fn exact_gigajoules_divide_by_nine(shown: Number, sent: Number, unit: Unit
   claim sent.coefficient.value() % 9 == 0
 
   if sent.coefficient.value() % 9 != 0 {
-    number.ninths_never_end(shown, sent, joules("GJ"), joules(unit.symbol))
+    energy_lemmas.ninths_never_end(shown, sent, joules("GJ"), joules(unit.symbol))
   }
 }
 
@@ -137,7 +138,7 @@ pub proof fn converted_balance_adds_up(balance: Balance, unit: Unit) {
       and (converted.start, converted.end, converted.outcome)
         is (some(first), some(last), :consumed(shown))
       and is_energy(start.unit) {
-    number.fraction_keeps_difference(
+    energy_lemmas.fraction_keeps_difference(
       shown,
       last.number,
       first.number,

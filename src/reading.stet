@@ -2,6 +2,7 @@
 import time { Date }
 import ./dates { DateTime }
 import ./dif
+import ./encodings
 import ./hex
 import ./number { Number }
 import ./records { Record }
@@ -151,10 +152,10 @@ fn read_value(record: Record, meaning: vif.Meaning) -> Value fails BadData {
     // Text can't be scaled, so it would stand beside the wrong unit.
     (:amount | :identifier, :text) if allows_text and meaning.exponent == 0 =>
       :text(read_text(data))
-    (:count | :identifier, :integer) => :number(number.unsigned(data).scaled(meaning.exponent))
+    (:count | :identifier, :integer) => :number(encodings.unsigned(data).scaled(meaning.exponent))
     (:amount | :count, _) => :number(read_number(record).scaled(meaning.exponent))
     (:identifier, :bcd | :positive_bcd) => {
-      if number.bcd(data, is_negative: false) is none { fail :bad_digit }
+      if encodings.bcd(data, is_negative: false) is none { fail :bad_digit }
       :text(hex.highest_first(data))
     }
     (:flags, :integer) => :text("0x{hex.highest_first(data)}")
@@ -172,12 +173,12 @@ fn read_number(record: Record) -> Number fails BadData {
 
   data = record.data
   match record.encoding {
-    :integer if number.is_lowest_signed(data) => fail :marked_invalid
-    :integer => number.signed(data)
-    :real => number.real(data.load_le32(0)) else fail :not_finite
-    :bcd => number.signed_bcd(data) else fail :bad_digit
-    :positive_bcd => number.bcd(data, is_negative: false) else fail :bad_digit
-    :negative_bcd => number.bcd(data, is_negative: true) else fail :bad_digit
+    :integer if encodings.is_lowest_signed(data) => fail :marked_invalid
+    :integer => encodings.signed(data)
+    :real => encodings.real(data.load_le32(0)) else fail :not_finite
+    :bcd => encodings.signed_bcd(data) else fail :bad_digit
+    :positive_bcd => encodings.bcd(data, is_negative: false) else fail :bad_digit
+    :negative_bcd => encodings.bcd(data, is_negative: true) else fail :bad_digit
     :text | :no_data => fail :wrong_encoding
   }
 }
@@ -206,7 +207,7 @@ spec fn has_value(record: Record, kind: Kind, exponent: Int) -> Bool {
       (kind is :identifier or record.vif is 0x7c | 0xfc) and exponent == 0
     :amount | :count => has_number(record, kind)
     :identifier => record.encoding is :integer
-      or (record.encoding is :bcd | :positive_bcd and number.is_bcd(data))
+      or (record.encoding is :bcd | :positive_bcd and encodings.is_bcd(data))
     :flags => record.encoding is :integer
     :date => is_fixed_integer and data.size == 2 and dates.date(data) is not none
     :date_time => is_fixed_integer and data.size is 4 | 6 and dates.date_time(data) is not none
@@ -228,12 +229,15 @@ spec fn is_value_of(value: Value, record: Record, kind: Kind, exponent: Int) -> 
 }
 
 spec fn has_number(record: Record, kind: Kind) -> Bool {
-  if record.encoding is :real { return number.is_finite(record.data.load_le32(0)) }
+  if record.encoding is :real { return encodings.is_finite(record.data.load_le32(0)) }
   whole_number(record, kind) is not none
 }
 
 spec fn is_number_of(amount: Number, record: Record, kind: Kind, exponent: Int) -> Bool {
-  if record.encoding is :real { return amount.is_real(record.data.load_le32(0), exponent) }
+  if record.encoding is :real {
+    return encodings.is_real(amount, record.data.load_le32(0), exponent)
+  }
+
   whole_number(record, kind) is some(n) and amount.is_exactly(n, exponent)
 }
 
@@ -242,11 +246,11 @@ spec fn whole_number(record: Record, kind: Kind) -> Int? {
   data = record.data
   match record.encoding {
     :integer if kind is not :amount => little_endian(data)
-    :integer if 2 * number.twos_complement(data) > -pow256(data.size) =>
-      number.twos_complement(data)
-    :bcd => number.signed_bcd_value(data)
-    :positive_bcd if number.is_bcd(data) => number.bcd_value(data)
-    :negative_bcd if number.is_bcd(data) => -number.bcd_value(data)
+    :integer if 2 * encodings.twos_complement(data) > -pow256(data.size) =>
+      encodings.twos_complement(data)
+    :bcd => encodings.signed_bcd_value(data)
+    :positive_bcd if encodings.is_bcd(data) => encodings.bcd_value(data)
+    :negative_bcd if encodings.is_bcd(data) => -encodings.bcd_value(data)
     else => none
   }
 }

@@ -77,7 +77,8 @@ test "the lowest signed integer of every width is invalid, and one changed bit m
     for bit in 0..8 * size {
       var other = copy lowest
       other[bit / 8] ^= u8(1) << (bit % 8)
-      expect describe("{start} {hex.spaced(other)}") == "current energy: {number.signed(other)} Wh"
+      expect describe("{start} {hex.spaced(other)}")
+        == "current energy: {encodings.signed(other)} Wh"
     }
   }
 }
