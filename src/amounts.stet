@@ -1,15 +1,15 @@
 // A total's number in the unit that a bill gives it in.
 import ./number { Number }
 
-// The number is simplified, so `==` compares values.
+// The number is simplified, so `==` compares values. `number.simplest_numbers_compare_by_value`
+// proves that.
 pub data Amount { number: Number, unit: Text }
 
 pub fn in_billed_unit(number: Number, unit: Str) -> Amount {
   claim is_in_billed_unit(result, number, unit)
 
   (billed_unit, power) = conversion(unit)
-  exponent = number.exponent.checked_add(power) else panic("a meter's exponents are small")
-  Amount { number: Number { ..number, exponent }.simplified(), unit: billed_unit }
+  Amount { number: number.scaled_and_simplified(power), unit: billed_unit }
 }
 
 // The unit that a total is given in, and the power of ten that takes it there. The units on the

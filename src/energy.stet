@@ -81,9 +81,8 @@ fn Factor.apply(self, sent: Number) -> Number? {
   }
 
   product = try sent.times_fraction(@numerator, @denominator)
-  exponent = product.exponent.checked_add(@exponent) else panic("a meter's exponents are small")
-  exact = Number { ..product, exponent }
-  simple = exact.simplified()
+  simple = product.scaled_and_simplified(@exponent)
+  spec exact = product.scaled(@exponent)
   prove every from: Int, to: Int {
     if @is_ratio(from, to) { simple.is_fraction_of(sent, from, to) }
   } by {

@@ -4,6 +4,7 @@ import big { Integer }
 // The number `coefficient` × 10^`exponent`.
 pub data Number { coefficient: Integer, exponent: Int = 0 }
 
+// Multiplies by 10^`exponent`, and keeps the trailing zeros.
 pub fn Number.scaled(self, exponent: Int) -> Number {
   proved require Int.min_value() <= @exponent + exponent <= Int.max_value()
 
@@ -12,8 +13,17 @@ pub fn Number.scaled(self, exponent: Int) -> Number {
   Number { coefficient: @coefficient, exponent: @exponent + exponent }
 }
 
+// For a change of unit. Here the exponents' range is checked as the program runs, while a caller of
+// `scaled` has to prove it.
+pub fn Number.scaled_and_simplified(self, exponent: Int) -> Number {
+  claim result.is_simplest() and result.is_scaled_from(self, exponent)
+
+  if @exponent.checked_add(exponent) is none { panic("a meter's exponents are small") }
+  @scaled(exponent).simplified()
+}
+
 // The same value, with just the places after the point that it needs. Simplified numbers are `==`
-// if their values are.
+// just if their values are, as `simplest_numbers_compare_by_value` proves.
 pub fn Number.simplified(self) -> Number {
   claim result.is_simplest() and result.is_scaled_from(self, 0)
 
@@ -184,6 +194,7 @@ pub proof fn simplifying_keeps_difference(
     == end.in_steps_of(exact.exponent) - start.in_steps_of(exact.exponent)
 }
 
+// No proof calls this one. It's why History can compare two Amounts with `==`.
 pub proof fn simplest_numbers_compare_by_value(a: Number, b: Number) {
   require a.is_simplest(), b.is_simplest()
 
