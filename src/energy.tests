@@ -12,14 +12,14 @@ const no_total = Outcome.unknown(:no_total(year.from))
 
 test "every unit of a total converts to every unit that can be chosen" {
   from = each(
-    consumed("-10467", "20934", "31401", "kWh"),
-    consumed("-9000", "18000", "27000", "Mcal"),
-    consumed("-37.6812", "75.3624", "113.0436", "GJ"),
+    consumed("10467", "31401", "20934", "kWh"),
+    consumed("9000", "27000", "18000", "Mcal"),
+    consumed("37.6812", "113.0436", "75.3624", "GJ"),
   )
 
-  expect convert(from, :kilowatt_hours) == consumed("-10467", "20934", "31401", "kWh")
-  expect convert(from, :megawatt_hours) == consumed("-10.467", "20.934", "31.401", "MWh")
-  expect convert(from, :gigajoules) == consumed("-37.6812", "75.3624", "113.0436", "GJ")
+  expect convert(from, :kilowatt_hours) == consumed("10467", "31401", "20934", "kWh")
+  expect convert(from, :megawatt_hours) == consumed("10.467", "31.401", "20.934", "MWh")
+  expect convert(from, :gigajoules) == consumed("37.6812", "113.0436", "75.3624", "GJ")
 }
 
 test "a converted number keeps every digit, and no trailing zero" {
@@ -37,7 +37,7 @@ test "nothing is converted if one of the numbers would never end" {
     consumed("1", "3.6", "2.6", "GJ"),
     consumed("1", "4.6", "3.6", "GJ"),
     Balance { start: none, end: amount("3 GJ"), outcome: no_total },
-    Balance { start: amount("3.6 GJ"), end: amount("-1 GJ"), outcome: :unknown(:went_down) },
+    Balance { start: amount("3.6 GJ"), end: amount("1 GJ"), outcome: :unknown(:went_down) },
   )
 
   expect convert(balance, each(Unit.kilowatt_hours, :megawatt_hours)) is none
@@ -60,4 +60,22 @@ test "a volume, or a balance with no numbers, stays as it is" {
   })
 
   expect convert(balance, each(Unit.all)) == balance
+}
+
+// No bill has a negative total, since totals.stet leaves those out. But a Balance can hold one, and
+// the claims of `convert` are about every Balance, so that it doesn't depend on that rule.
+test "a negative number is converted like any other" {
+  from = each(
+    consumed("-10467", "20934", "31401", "kWh"),
+    consumed("-9000", "18000", "27000", "Mcal"),
+    consumed("-37.6812", "75.3624", "113.0436", "GJ"),
+  )
+
+  expect convert(from, :kilowatt_hours) == consumed("-10467", "20934", "31401", "kWh")
+  expect convert(from, :megawatt_hours) == consumed("-10.467", "20.934", "31.401", "MWh")
+  expect convert(from, :gigajoules) == consumed("-37.6812", "75.3624", "113.0436", "GJ")
+
+  inexact = Balance { start: amount("3.6 GJ"), end: amount("-1 GJ"), outcome: :unknown(:went_down) }
+  expect convert(inexact, each(Unit.kilowatt_hours, :megawatt_hours)) is none
+  expect convert(inexact, :gigajoules) == inexact
 }
