@@ -1,4 +1,14 @@
 // Decodes a whole telegram. It gives all of its records or none.
+//
+// The claims write out their offsets, so that they don't share a mistake with the code's constants:
+//
+//   0..4            68, the length twice, and 68
+//   4               the control field
+//   5               the address
+//   6               the content type (CI)
+//   7..19           the header, whose last byte, 18, has the security mode in its low five bits
+//   19..size - 2    the records
+//   size - 2..size  the checksum and the stop byte
 import ./frame
 import ./header { Header }
 import ./hex
@@ -80,7 +90,7 @@ pub fn decode(bytes: [u8], known: UnitTable) -> Telegram fails Refusal {
 }
 
 // An intact frame from a meter, with variable data, a whole header and no security mode from 1
-// to 15.
+// to 15. With no records it has 21 bytes, which are the 19 before them and the two after.
 pub spec fn is_plain_answer(bytes: [u8]) -> Bool {
   frame.is_intact(bytes)
     and bytes.size >= 21
