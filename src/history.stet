@@ -227,12 +227,14 @@ pub proof fn same_totals_fall_alike(a: History, b: History, unit: Str, period: B
 proof fn choices_show_every_fall(history: History, day: Date, unit: Str, period: BillingPeriod) {
   claim falls_on(day, unit, period, history.totals) == history.falls_on(day, unit, period)
 
+  // Each total that's compared is its day's choice.
   prove every total in history.totals {
     if is_compared(total, unit, period, history.totals) {
       history.comparable_number(total.stamp.day, unit, period) == total.amount.number
     }
   }
 
+  // And each day's choice is a total that's compared.
   prove every other: Date {
     if history.comparable_number(other, unit, period) is some(chosen) {
       any total in history.totals {

@@ -220,6 +220,8 @@ pub proof fn below_is_an_order(a: Number, b: Number, c: Number) {
   // At a step that's small enough for all three, each comparison is of whole numbers.
   below_at_any_step(a, b, step)
   below_at_any_step(b, c, step)
+
+  // So is the one that's given.
   below_at_any_step(a, c, step)
 }
 
