@@ -10,15 +10,26 @@ import ./vif
 // A time on the meter's own clock. The second counts from midnight.
 pub data Stamp { day: Date, second: Int }
 
-// The latest time that this storage number's records give, if they all name the same day.
-pub fn stamp_for(storage: u64, records: [Counted]) -> Stamp? {
+// The time that one record gives for its storage number.
+pub data Dated { storage: u64, stamp: Stamp }
+
+pub fn dates_in(records: [Counted]) -> List<Dated> {
+  claim are_dates_in(result, records)
+
+  records.filter_map(record => {
+    Dated { storage: record.storage, stamp: try stamp_in(record.reading.value) }
+  })
+}
+
+// The latest time that this storage number's dates give, if they all name the same day.
+pub fn stamp_for(storage: u64, dates: [Dated]) -> Stamp? {
   claim if result is some(found) {
-    is_stamp_among(found, storage, records)
+    is_stamp_among(found, storage, dates)
   } else {
-    every stamp: Stamp { not is_stamp_among(stamp, storage, records) }
+    every stamp: Stamp { not is_stamp_among(stamp, storage, dates) }
   }
 
-  stamps = stamps_in(storage, records)
+  stamps = dates.filter_map(date => if date.storage == storage { date.stamp } else { none })
   latest = try stamps.max_by(stamp => stamp.second)
   if stamps.all(stamp => stamp.day == latest.day) { latest } else { none }
 }
@@ -27,8 +38,8 @@ pub fn stamp_for(storage: u64, records: [Counted]) -> Stamp? {
 pub type OwnDay = named(Date) | unnamed | undecoded_clock
 
 // The day that's named is the latest in storage 0, whether or not its dates agree.
-pub fn own_day(entries: [Entry], records: [Counted]) -> OwnDay {
-  proved require are_kept_from(records, entries)
+pub fn own_day(entries: [Entry], dates: [Dated]) -> OwnDay {
+  proved require are_dates_of(dates, entries)
 
   claim (result is :undecoded_clock) == has_undecoded_clock(entries)
   claim every day: Date {
@@ -39,20 +50,20 @@ pub fn own_day(entries: [Entry], records: [Counted]) -> OwnDay {
     return :undecoded_clock
   }
 
-  latest = latest_current_day(records)
+  latest = latest_current_day(dates)
   prove every day: Date {
     has_come(day, entries) == (latest is not some(today) or day <= today)
   } by {
-    days_come_up_to_latest(day, latest, entries, records)
+    days_come_up_to_latest(day, latest, entries, dates)
   }
 
   if latest is some(today) { :named(today) } else { :unnamed }
 }
 
-fn latest_current_day(records: [Counted]) -> Date? {
-  claim is_latest_current_day(result, records)
+fn latest_current_day(dates: [Dated]) -> Date? {
+  claim is_latest_current_day(result, dates)
 
-  stamps_in(0, records).map(stamp => stamp.day).max()
+  dates.filter_map(date => if date.storage == 0 { date.stamp.day } else { none }).max()
 }
 
 // The extensions from 00 to 1F only say whether there's an error.
@@ -63,12 +74,6 @@ fn is_clock(entry: Entry) -> Bool {
     and dif.register(record.dif, record.difes) == dif.Register { storage: 0, tariff: 0, subunit: 0 }
     and chain.code == units.Code { page: :primary, number: 0x6d }
     and chain.modifiers.all(byte => byte & 0x7f <= 0x1f)
-}
-
-fn stamps_in(storage: u64, records: [Counted]) -> List<Stamp> {
-  records.filter_map(record => {
-    if record.storage == storage { stamp_in(record.reading.value) } else { none }
-  })
 }
 
 fn stamp_in(value: Value) -> Stamp? {
@@ -123,45 +128,67 @@ pub spec fn has_come(day: Date, entries: [Entry]) -> Bool {
     or any entry in entries { time_in(entry, 0) is some((today, _)) and day <= today }
 }
 
-// The same as `is_stamp_for`, once the records that count have been picked out, and leaving aside
-// an undecoded clock.
-pub spec fn is_stamp_among(stamp: Stamp, storage: u64, records: [Counted]) -> Bool {
-  (any record in records {
-    record.storage == storage and stamp_in(record.reading.value) == stamp
+// The same as `is_stamp_for`, once the dates have been picked out, and leaving aside an undecoded
+// clock.
+pub spec fn is_stamp_among(stamp: Stamp, storage: u64, dates: [Dated]) -> Bool {
+  (any date in dates { date.storage == storage and date.stamp == stamp }) and every date in dates {
+    if date.storage == storage {
+      date.stamp.day == stamp.day and date.stamp.second <= stamp.second
+    }
+  }
+}
+
+spec fn is_latest_current_day(today: Date?, dates: [Dated]) -> Bool {
+  (today is none or any date in dates { date.storage == 0 and date.stamp.day == today })
+    and every date in dates {
+      if date.storage == 0 { today is some(latest) and date.stamp.day <= latest }
+    }
+}
+
+pub spec fn are_dates_in(dates: [Dated], records: [Counted]) -> Bool {
+  (every date in dates {
+    any record in records {
+      record.storage == date.storage and stamp_in(record.reading.value) == date.stamp
+    }
   })
     and every record in records {
-      if record.storage == storage and stamp_in(record.reading.value) is some(other) {
-        other.day == stamp.day and other.second <= stamp.second
+      if stamp_in(record.reading.value) is some(stamp) {
+        any date in dates { date.storage == record.storage and date.stamp == stamp }
       }
     }
 }
 
-spec fn is_latest_current_day(today: Date?, records: [Counted]) -> Bool {
-  (today is none or any record in records {
-    record.storage == 0 and stamp_in(record.reading.value)?.day == today
+pub spec fn are_dates_of(dates: [Dated], entries: [Entry]) -> Bool {
+  (every date in dates {
+    any entry in entries {
+      time_in(entry, date.storage) == (date.stamp.day, date.stamp.second)
+    }
   })
-    and every record in records {
-      if record.storage == 0 and stamp_in(record.reading.value) is some(stamp) {
-        today is some(latest) and stamp.day <= latest
+    and every entry in entries, storage: u64 {
+      if time_in(entry, storage) is some((day, second)) {
+        any date in dates {
+          date.storage == storage and date.stamp.day == day and date.stamp.second == second
+        }
       }
     }
 }
 
-pub proof fn only_counted_records_date(
-  stamp: Stamp,
-  storage: u64,
-  entries: [Entry],
-  records: [Counted],
-) {
-  require are_kept_from(records, entries)
+pub proof fn only_counted_records_date(dates: [Dated], records: [Counted], entries: [Entry]) {
+  require are_kept_from(records, entries), are_dates_in(dates, records)
+
+  claim are_dates_of(dates, entries)
+}
+
+pub proof fn dates_give_every_stamp(stamp: Stamp, storage: u64, entries: [Entry], dates: [Dated]) {
+  require are_dates_of(dates, entries)
 
   claim is_stamp_for(stamp, storage, entries)
-    == (is_stamp_among(stamp, storage, records)
+    == (is_stamp_among(stamp, storage, dates)
       and (storage != 0 or not has_undecoded_clock(entries)))
 }
 
-proof fn days_come_up_to_latest(day: Date, today: Date?, entries: [Entry], records: [Counted]) {
-  require are_kept_from(records, entries), is_latest_current_day(today, records)
+proof fn days_come_up_to_latest(day: Date, today: Date?, entries: [Entry], dates: [Dated]) {
+  require are_dates_of(dates, entries), is_latest_current_day(today, dates)
   require not has_undecoded_clock(entries)
 
   claim has_come(day, entries) == (today is not some(latest) or day <= latest)

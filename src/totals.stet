@@ -1,7 +1,9 @@
 // Which of a telegram's totals a bill uses.
 import ./amounts { Amount }
 import ./counting { Counted, counts, storage_of }
-import ./dating { OwnDay, Stamp, has_come, has_undecoded_clock, is_stamp_among, is_stamp_for }
+import ./dating {
+  Dated, OwnDay, Stamp, has_come, has_undecoded_clock, is_stamp_among, is_stamp_for,
+}
 import ./telegram { Entry, Telegram }
 import ./units
 
@@ -33,24 +35,26 @@ pub fn of(telegram: Telegram) -> List<Total> {
 
   quantity = billed_quantity(telegram.header.medium)
   records = counting.records_in(telegram.entries)
-  own_day = dating.own_day(telegram.entries, records)
+  dates = dating.dates_in(records)
+  proof dating.only_counted_records_date(dates, records, telegram.entries)
+  own_day = dating.own_day(telegram.entries, dates)
   prove every stamp: Stamp, storage: u64 {
     (is_stamp_for(stamp, storage, telegram.entries) and has_come(stamp.day, telegram.entries))
-      == is_dated(stamp, storage, own_day, records)
+      == is_dated(stamp, storage, own_day, dates)
   } by {
-    dating.only_counted_records_date(stamp, storage, telegram.entries, records)
+    dating.dates_give_every_stamp(stamp, storage, telegram.entries, dates)
   }
 
-  records.filter_map(record => total_in(record, quantity, own_day, records))
+  records.filter_map(record => total_in(record, quantity, own_day, dates))
 }
 
 // Every rule that leaves out a record that counts is here.
-fn total_in(record: Counted, quantity: Str, own_day: OwnDay, records: [Counted]) -> Total? {
+fn total_in(record: Counted, quantity: Str, own_day: OwnDay, dates: [Dated]) -> Total? {
   claim if result is some(total) {
     record.reading.quantity == quantity
       and record.reading.value is :number(sent)
       and amounts.is_in_billed_unit(total.amount, sent, record.reading.unit)
-      and is_dated(total.stamp, record.storage, own_day, records)
+      and is_dated(total.stamp, record.storage, own_day, dates)
       and total.is_saved == (record.storage != 0)
   }
 
@@ -58,7 +62,7 @@ fn total_in(record: Counted, quantity: Str, own_day: OwnDay, records: [Counted])
       and record.reading.quantity == quantity
       and record.reading.value is :number(sent)
       and sent.coefficient.value() >= 0 {
-    every stamp: Stamp { not is_dated(stamp, record.storage, own_day, records) }
+    every stamp: Stamp { not is_dated(stamp, record.storage, own_day, dates) }
   }
 
   // A total is of the quantity that its meter is billed by, and isn't below zero.
@@ -70,7 +74,7 @@ fn total_in(record: Counted, quantity: Str, own_day: OwnDay, records: [Counted])
   if own_day is :undecoded_clock and not is_saved { return none }
 
   // Its dates name one day, and that isn't after the telegram's own.
-  stamp = try dating.stamp_for(record.storage, records)
+  stamp = try dating.stamp_for(record.storage, dates)
   if own_day is :named(today) and stamp.day > today { return none }
 
   Total { amount: amounts.in_billed_unit(number, record.reading.unit), stamp, is_saved }
@@ -98,9 +102,9 @@ spec fn is_total_in(total: Total, entry: Entry, telegram: Telegram) -> Bool {
     and total.is_saved == (storage_of(entry) != 0)
 }
 
-// The same as `is_stamp_for` and `has_come`, once the records that count have been picked out.
-spec fn is_dated(stamp: Stamp, storage: u64, own_day: OwnDay, records: [Counted]) -> Bool {
-  is_stamp_among(stamp, storage, records) and match own_day {
+// The same as `is_stamp_for` and `has_come`, once the dates have been picked out.
+spec fn is_dated(stamp: Stamp, storage: u64, own_day: OwnDay, dates: [Dated]) -> Bool {
+  is_stamp_among(stamp, storage, dates) and match own_day {
     :named(today) => stamp.day <= today
     :unnamed => true
     :undecoded_clock => storage != 0
