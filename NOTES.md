@@ -69,9 +69,8 @@ None.
 
 ### Bills
 - A record still counts if its extensions only scale it or say "no error".
-- A total's time is the latest that its dates give. Seconds count, and a time without them is at
-  second 0. Summer time plays no part, so on the night that the clocks go back, 02:50 in summer time
-  is later than 02:10 after it.
+- Seconds count in a total's time, and a time without them is at second 0. Summer time plays no part,
+  so on the night that the clocks go back, 02:50 in summer time is later than 02:10 after it.
 - Totals are compared once they're in kWh, GJ, Mcal or m3, so 33.3 MWh agrees with 33,300 kWh.
 - A total of zero is used even if it's sent with a minus sign.
 - Leading zeros count in a fabrication number, so 00001234 in BCD differs from the integer 1234.
