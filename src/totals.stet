@@ -36,12 +36,15 @@ pub fn of(telegram: Telegram) -> List<Total> {
   quantity = billed_quantity(telegram.header.medium)
   records = counting.records_in(telegram.entries)
   dates = dating.dates_in(records)
+
+  // The claims speak of the telegram's entries, and the code of the dates picked out from them.
   proof dating.only_counted_records_date(dates, records, telegram.entries)
   own_day = dating.own_day(telegram.entries, dates)
   prove every stamp: Stamp, storage: u64 {
     (is_stamp_for(stamp, storage, telegram.entries) and has_come(stamp.day, telegram.entries))
       == is_dated(stamp, storage, own_day, dates)
   } by {
+    // `own_day` claims the part about days that have come, and this gives the rest.
     dating.dates_give_every_stamp(stamp, storage, telegram.entries, dates)
   }
 
