@@ -5,6 +5,7 @@ import ./capture { Verdict }
 import ./fabrication
 import ./header
 import ./hex
+import ./readings_output { Format }  // Only a claim uses this.
 import ./telegram { Telegram }
 import ./totals { Total }
 import ./unit_table { UnitTable }
@@ -15,6 +16,29 @@ pub fn Ledger.new(period: BillingPeriod) -> Ledger { Ledger { period, accounts: 
 
 // Adds the line's telegram, if it has one that can be decoded.
 pub fn Ledger.add_line(edit self, line: [u8], known: UnitTable) -> Verdict {
+  // A bill uses, skips or refuses a line just as the readings do, and for the same reason.
+  claim every source: Text, format: Format {
+    if readings_output.for_line(source, line, format, known) returns report {
+      result == report.verdict
+    }
+  }
+
+  // No line that might be a meter's answer is passed over in silence.
+  claim (result is :skipped)
+    == (hex.parse(line) returns sent
+      and (sent.is_empty() or telegram.other_traffic(sent) is not none))
+
+  // A line that's skipped or refused adds nothing, and any other adds just its own telegram.
+  claim if result is :decoded {
+    hex.parse(line) returns sent
+      and telegram.decode(sent, known) returns whole
+      and last Ledger.add(_, added) returned _
+      and identical(added, whole)
+      and Ledger.add.calls.size == 1
+  } else {
+    identical(self, old self)
+  }
+
   bytes = hex.parse(line) catch problem { return :refused("{problem}") }
   content = capture.content_of(bytes, known)
   if content is :answer(decoded) { @add(decoded) }

@@ -73,6 +73,8 @@ fn load_units(file: cli.File?) -> UnitTable fails UnusableTable {
 // Passes each line to `handle` with its source, as in "capture.hex:3". Complains of one that's
 // refused, carries on, and returns the exit code.
 fn read_capture(file: cli.File?, handle: fn(Str, [u8]) -> Verdict fails io.Error) -> u8 {
+  claim result <= exit_unusable
+
   name = if file is some(named) { printf.replace_control_chars(named.text()) } else { "stdin" }
   var exit_code = u8(0), line_number = 0, has_telegram = false
   io.reader_or_stdin(file?.path()).each_line(line => {
@@ -91,6 +93,8 @@ fn read_capture(file: cli.File?, handle: fn(Str, [u8]) -> Verdict fails io.Error
 }
 
 fn read_captures(files: [cli.FileOrDash], handle: fn(Str, [u8]) -> Verdict fails io.Error) -> u8 {
+  claim result <= exit_unusable
+
   if files.is_empty() { return read_capture(none, handle) }
 
   var exit_code = u8(0)
@@ -131,6 +135,9 @@ fn convert_energies(edit bills: List<Bill>, unit: energy.Unit) -> List<Text> {
 }
 
 fn show_bills(files: [cli.FileOrDash], request: BillRequest, known: UnitTable) -> u8 {
+  // Nothing that follows lowers the exit code that the captures gave.
+  claim any read_captures(_, _) returned code { result >= code }
+
   var ledger = Ledger(request.period)
   var exit_code = read_captures(files, (_, line) => ledger.add_line(line, known))
   var bills = ledger.bills(), warnings = List<Text>()
