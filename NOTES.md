@@ -20,6 +20,8 @@ None.
 9. A billing period's rows don't depend on the order of the files or telegrams, or on a telegram being
    there twice.
 10. A row's unit is the unit of every number in it.
+11. A bill complains of the same lines and files as the readings do, in the same words, and its exit
+    code is never lower than theirs. A refused line adds nothing to a bill.
 
 ## Other rules
 

@@ -73,6 +73,9 @@ Telegrams with the same meter number, manufacturer and medium are one meter. The
 total for the first day, the end is its total for the last, and the consumption is the end minus the
 start. Read [the limits of a bill](#the-limits-of-a-bill) before you rely on one.
 
+A bill complains of the same lines and files as the readings do, in the same words. A refused line
+adds nothing to it, and might be the only one that shows a reset, so look into each complaint.
+
 ### Which totals are used
 
 A water meter's totals are its volumes, and any other meter's are its energies. Wh and MWh are given
@@ -201,6 +204,11 @@ header's fields, the code tables and the command that joins the steps, which are
   place. An undecoded record's row has none of those four.
 
 **Bills**
+- A bill uses, skips or refuses any line just as the readings do, and a refusal has the same reason,
+  word for word. A line that's skipped or refused adds nothing to a bill.
+- A bill never skips a line with a stray character before its comment, a damaged frame that begins
+  with 68, or an answer that can be decoded.
+- Working out and writing the rows never lowers the exit code that reading the captures gave.
 - A telegram's totals are just those that the rules above allow, each with its exact value and the
   latest time that its dates give.
 - A telegram's totals for the period, its status and its fabrication number go to the meter that its
@@ -236,8 +244,13 @@ Nothing in this section is proved.
 - **The command.** It reads the options and files, passes on each telegram, converts each row or leaves
   it with a warning, prints the rows and complaints, and sets the exit code. Generated captures with
   damaged lines check which meter each reading stands under, the complaints and the exit code. Examples
-  check the rest, such as that an encrypted or unsupported answer gives a complaint, and that a bill
-  leaves out a refused line and complains of it.
+  check the rest.
+- **The complaints that a bill prints.** It's proved that a bill and the readings judge a line alike.
+  That the command then names the same lines and files for both, with an exit code that's no lower
+  for the bill, is only tested. So is that both refuse a byte with one digit, text after a lone
+  carriage return and an encrypted or unsupported answer, and that both skip blank lines, comments
+  and the bus's other traffic. Each kind of line is tried in a bill's three formats, and in generated
+  captures over several files, with and without `--energy`.
 - **Writing the readings.** This covers the four formats, the words of a record's note, and how dates,
   text, BCD identifiers, flags and raw bytes are written. A separate model works out the rows for
   generated records, and for every unit code and extension in each kind of encoding. They're compared
